@@ -1,0 +1,116 @@
+// Totals the seconds in which the summit and each station recorded enough of the same satellites.
+import ./spans { Second, Span }
+
+// A set of satellites, with one bit for each.
+pub type Satellites = u64
+
+// A receiver recorded these satellites in every second of the span.
+pub data Observation { span: Span, satellites: Satellites }
+
+// What a receiver is known to have recorded in each second.
+type Track = Map<Second, Satellites>
+
+type Pair { track: Track = Map(), usable: Set<Second> = Set() }
+
+// Stations are numbered from 0, in the plan's order.
+pub type Ledger { pub readonly min_satellites: Int, summit: Track, pairs: List<Pair> }
+  claim @min_satellites >= 1
+  claim every pair in @pairs { is_exact(pair, @summit, @min_satellites) }
+
+spec fn seen(track: Track, second: Int) -> Satellites { track.get(second) else 0 }
+
+// A second counts just when both receivers recorded enough of the same satellites in it. The total
+// is the size of a set, so no second can be in it twice.
+spec fn is_exact(pair: Pair, summit: Track, min_satellites: Int) -> Bool {
+  every second: Int {
+    pair.usable.has(second)
+      == ((seen(summit, second) & seen(pair.track, second)).count_ones() >= min_satellites)
+  }
+}
+
+// A further report can't take a second away, so a station that has its minutes keeps them.
+proof fn more_never_shares_less(known: Satellites, more: Satellites, other: Satellites) {
+  claim ((known | more) & other).count_ones() >= (known & other).count_ones() by bits
+}
+
+pub fn Ledger.new(stations: Size, min_satellites: Int) -> Ledger {
+  require min_satellites >= 1
+
+  Ledger { min_satellites, summit: Map(), pairs: List.filled(stations, Pair {}) }
+}
+
+// Adds satellites to those known for a second, and returns them all.
+fn note(edit track: Track, second: Second, satellites: Satellites) -> Satellites {
+  known = (track.get(second) else 0) | satellites
+  track[second] = known
+  known
+}
+
+fn share_enough(a: Satellites, b: Satellites, min_satellites: Int) -> Bool {
+  (a & b).count_ones() >= min_satellites
+}
+
+fn Ledger.add_summit_second(edit self, second: Second, satellites: Satellites) {
+  spec before = self
+  at_summit = note(edit @summit, second, satellites)
+  for station in 0..@pairs.size {
+    invariant @pairs.size == before.pairs.size
+    invariant every i in 0..@pairs.size { identical(@pairs[i].track, before.pairs[i].track) }
+    invariant every i in 0..station { is_exact(@pairs[i], @summit, @min_satellites) }
+    invariant every i in station..@pairs.size { identical(@pairs[i], before.pairs[i]) }
+
+    edit pair = @pairs[station]
+    at_station = pair.track.get(second) else continue
+    proof more_never_shares_less(seen(before.summit, second), satellites, at_station)
+    if share_enough(at_summit, at_station, @min_satellites) { pair.usable.add(second) }
+  }
+}
+
+fn Ledger.add_station_second(edit self, station: Int, second: Second, satellites: Satellites) {
+  edit pair = @pairs[station]
+  proof more_never_shares_less(seen(pair.track, second), satellites, seen(@summit, second))
+  at_station = note(edit pair.track, second, satellites)
+  at_summit = @summit.get(second) else return
+  if share_enough(at_station, at_summit, @min_satellites) { pair.usable.add(second) }
+}
+
+// The track has gained the part of the observation that comes before `end`, and nothing else.
+spec fn has_gained(after: Track, before: Track, added: Observation, end: Int) -> Bool {
+  every second: Int {
+    more: Satellites = if added.span.from <= second < end { added.satellites } else { 0 }
+    seen(after, second) == (seen(before, second) | more)
+  }
+}
+
+pub fn Ledger.add_summit(edit self, added: Observation) {
+  claim has_gained(@summit, old @summit, added, added.span.to)
+  claim @pairs.size == (old @pairs).size
+  claim every i in 0..@pairs.size { identical(@pairs[i].track, (old @pairs)[i].track) }
+
+  for second in added.span.from..added.span.to {
+    invariant has_gained(@summit, old @summit, added, second)
+    invariant @pairs.size == (old @pairs).size
+    invariant every i in 0..@pairs.size { identical(@pairs[i].track, (old @pairs)[i].track) }
+
+    @add_summit_second(second, added.satellites)
+  }
+}
+
+pub fn Ledger.add_station(edit self, station: Int, added: Observation) {
+  require 0 <= station < @pairs.size
+  claim @pairs.size == (old @pairs).size and identical(@summit, old @summit)
+  claim every i in 0..@pairs.size { i == station or identical(@pairs[i], (old @pairs)[i]) }
+  claim has_gained(@pairs[station].track, (old @pairs)[station].track, added, added.span.to)
+
+  for second in added.span.from..added.span.to {
+    invariant @pairs.size == (old @pairs).size and identical(@summit, old @summit)
+    invariant every i in 0..@pairs.size { i == station or identical(@pairs[i], (old @pairs)[i]) }
+    invariant has_gained(@pairs[station].track, (old @pairs)[station].track, added, second)
+
+    @add_station_second(station, second, added.satellites)
+  }
+}
+
+pub fn Ledger.usable_seconds(self, station: Int) -> Int { @pairs[station].usable.size }
+
+pub fn Ledger.usable_spans(self, station: Int) -> List<Span> { spans.of(@pairs[station].usable) }

@@ -1,0 +1,66 @@
+fn saw(from: Int, to: Int, satellites: Satellites) -> Observation {
+  Observation { span: Span { from, to }, satellites }
+}
+
+test "only shared seconds with enough shared satellites count" {
+  var ledger = Ledger(2, min_satellites: 2)
+  ledger.add_summit(saw(10, 20, 0b0111))
+  ledger.add_station(0, saw(5, 14, 0b0011))
+  ledger.add_station(0, saw(14, 17, 0b1100))  // It has two satellites, but shares only one.
+  ledger.add_station(0, saw(17, 30, 0b1110))
+  expect ledger.usable_spans(0) == [Span { from: 10, to: 14 }, Span { from: 17, to: 20 }]
+  expect ledger.usable_seconds(0) == 7 and ledger.usable_seconds(1) == 0
+}
+
+test "overlapping reports count a second once" {
+  var ledger = Ledger(1, min_satellites: 1)
+  for report in [saw(0, 60, 1), saw(30, 90, 1), saw(0, 60, 1)] {
+    ledger.add_station(0, report)
+    ledger.add_summit(report)
+  }
+
+  expect ledger.usable_seconds(0) == 90
+}
+
+type Source = summit | first | second
+type Tick = Int where 0 <= it < 8
+type FourSatellites = u64 where it < 16
+type Threshold = Int where 1 <= it <= 3
+data Report { source: Source, from: Tick, extra: Tick, satellites: FourSatellites }
+
+fn is_reported(reports: [Report], source: Source, second: Int, satellite: Int) -> Bool {
+  reports.any(
+    report => report.source == source
+      and report.from <= second <= report.from + report.extra
+      and (report.satellites >> satellite) % 2 == 1
+  )
+}
+
+test "the ledger agrees with a count of each satellite" (reports: List<Report>, need: Threshold) {
+  var ledger = Ledger(2, need)
+  for report in reports {
+    observation = saw(report.from, report.from + report.extra + 1, report.satellites)
+    match report.source {
+      :summit => ledger.add_summit(observation)
+      :first => ledger.add_station(0, observation)
+      :second => ledger.add_station(1, observation)
+    }
+  }
+
+  for station, source in [Source.first, :second] {
+    var expected = List<Int>(), listed = List<Int>()
+    for second in 0..16 {
+      shared = [0, 1, 2, 3].count(
+        satellite => is_reported(reports, :summit, second, satellite)
+          and is_reported(reports, source, second, satellite)
+      )
+      if shared >= need { expected.push(second) }
+    }
+
+    for span in ledger.usable_spans(station) {
+      for second in span.from..span.to { listed.push(second) }
+    }
+
+    expect listed == expected and ledger.usable_seconds(station) == expected.size
+  }
+}

@@ -1,0 +1,37 @@
+// Whole seconds, and stretches of them.
+
+// A second of UTC, counted from 1970.
+pub type Second = Int
+
+// The seconds from `from` up to, but not including, `to`.
+pub data Span { from: Second, to: Second } where from < to
+
+pub fn Span.has(self, second: Second) -> Bool { @from <= second < @to }
+
+pub fn Span.seconds(self) -> Int { @to - @from }
+
+pub spec fn cover(spans: [Span], second: Int) -> Bool { spans.any(span => span.has(second)) }
+
+// Joins seconds into the fewest spans that hold them, in order of time.
+pub fn of(seconds: Set<Second>) -> List<Span> {
+  claim every second: Int { cover(result, second) == seconds.has(second) }
+
+  sorted = seconds.keys().sorted()
+  var spans = List<Span>()
+  for done, second in sorted {
+    invariant every other: Int { cover(spans, other) == sorted[..done].has(other) }
+
+    var from = second
+    if spans.last() is some(last) and last.to == second {
+      from = last.from
+      _ = spans.pop()
+    }
+
+    spans.push(Span { from, to: second + 1 })
+  }
+
+  spans
+}
+
+expect of(Set()).is_empty()
+expect of(Set.of([7, 3, 5, 4])) == [Span { from: 3, to: 6 }, Span { from: 7, to: 8 }]
