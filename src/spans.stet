@@ -1,7 +1,24 @@
 // Whole seconds, and stretches of them.
+import time
 
 // A second of UTC, counted from 1970.
 pub type Second = Int
+
+// A time as a file gives it.
+pub type Time = Moment where it.micros() % 1_000_000 == 0, "must be a whole second"
+
+// Such as 2027-05-23T06:00:00Z.
+pub fn timestamp(second: Second) -> Text {
+  "{time.date(Moment.from_seconds(second))}T{clock_time(second)}Z"
+}
+
+// Such as 06:00:00.
+pub fn clock_time(second: Second) -> Text {
+  day = time.time_of_day(Moment.from_seconds(second))
+  "{day.hour.zero_pad(2)}:{day.minute.zero_pad(2)}:{day.second.zero_pad(2)}"
+}
+
+expect timestamp(86_400 + 3_723) == "1970-01-02T01:02:03Z"
 
 // The seconds from `from` up to, but not including, `to`.
 pub data Span { from: Second, to: Second } where from < to

@@ -1,0 +1,111 @@
+// The surveyors' plan, which is all that the coordinator knows before the radio tells it more.
+import json { Json }
+import unicode
+import ./spans { Second, Time }
+
+// Where a station lies, as seen from the summit. The points go clockwise.
+pub type Direction = n | ne | e | se | s | sw | w | nw
+
+pub Direction is Json { casing = :upper }
+
+pub fn Direction.label(self) -> Text { @name.upper_ascii() }
+
+pub type Minutes = u32
+type SomeMinutes = u32 where it >= 1, "must be at least 1"
+type StationCount = Int where 1 <= it <= 8
+type SatelliteCount = Int where 1 <= it <= 64
+
+type Name = Text where is_printable(it), "must be a line of text that isn't blank"
+
+fn is_printable(name: Str) -> Bool {
+  not unicode.trim(name).is_empty() and not name.chars.any(c => c.is_unsafe_to_print())
+}
+
+// What makes the survey a success: this many stations in different directions, each of which has
+// shared this many satellites with the summit for this many minutes.
+pub data Need is Json { stations: StationCount, minutes: SomeMinutes, satellites: SatelliteCount }
+
+pub fn Need.seconds(self) -> Int { Int(@minutes) * 60 }
+
+pub data Station {
+  name: Name,
+  direction: Direction,
+  battery_minutes: SomeMinutes,
+  warmup_minutes: Minutes = 2,
+  is_reserve: Bool = false,
+}
+
+pub Station is Json { is_reserve as "reserve" }
+
+pub fn Station.battery(self) -> Int { Int(@battery_minutes) * 60 }
+
+pub fn Station.warmup(self) -> Int { Int(@warmup_minutes) * 60 }
+
+pub data Plan {
+  start: Second,
+  arrival: Second,
+  turnaround: Second,
+  need: Need,
+  stations: List<Station>,
+  patience: Int,      // How many seconds a station may be silent before it's taken to have failed.
+  collect_time: Int,  // How many seconds to wait for late summaries at the end.
+}
+
+data PlanFile is Json {
+  start: Time,
+  arrival: Time,
+  turnaround: Time,
+  need: Need,
+  stations: List<Station>,
+  patience_minutes: Patience = 5,
+  collect_minutes: Minutes = 15,
+}
+
+// Stations report once a minute, so with any less, a healthy one would seem to have failed.
+type Patience = u32 where it >= 2, "must be at least 2"
+
+// Why a file can't be used, in words for the person who wrote it.
+pub data Invalid { message: Text }
+
+pub fn read(source: [u8]) -> Plan {
+  file = json.decode_strict<PlanFile>(source) catch e { fail Invalid { message: "{e}" } }
+  plan = Plan {
+    start: file.start.seconds(),
+    arrival: file.arrival.seconds(),
+    turnaround: file.turnaround.seconds(),
+    need: file.need,
+    stations: file.stations,
+    patience: Int(file.patience_minutes) * 60,
+    collect_time: Int(file.collect_minutes) * 60,
+  }
+
+  if plan.fault() is some(message) { fail Invalid { message } }
+  plan
+}
+
+// Returns the first reason why the plan is muddled or couldn't work even on a perfect day.
+fn Plan.fault(self) -> Text? {
+  if @arrival < @start { return "the arrival is before the start" }
+  if @turnaround - @arrival < @need.seconds() {
+    return "{@need.minutes} min won't fit between the arrival and the turnaround"
+  }
+
+  var names = Set<Text>(), directions = Set<Direction>()
+  for station in @stations {
+    if not names.add(unicode.name_key(station.name)) {
+      return "two stations are named {station.name}"
+    }
+
+    if not station.is_reserve and @start + station.warmup() >= @arrival {
+      return "the start leaves no time to wake {station.name} and warm it up before the arrival"
+    }
+
+    if station.battery() >= station.warmup() + @need.seconds() { directions.add(station.direction) }
+  }
+
+  if directions.size < @need.stations {
+    return "{@need.stations} directions are needed, but stations with enough battery lie in only {directions.size}"
+  }
+
+  none
+}

@@ -1,0 +1,48 @@
+import ./samples { plan_json }
+
+// Why the example plan is refused once a piece of it has been replaced.
+fn refusal(piece: Str, replacement: Str) -> Text {
+  expect plan_json.contains(piece)
+  _ = read(plan_json.replace(piece, replacement)) catch e { return e.message }
+  "accepted"
+}
+
+test "the example plan is read, with its defaults" {
+  plan = read(plan_json)
+  expect spans.timestamp(plan.arrival) == "2027-05-23T06:00:00Z"
+  expect plan.arrival - plan.start == 1800 and plan.turnaround - plan.arrival == 4500
+  expect plan.patience == 300 and plan.collect_time == 900
+  expect plan.stations[3] == Station {
+    name: "Moraine",
+    direction: :n,
+    battery_minutes: 60,
+    warmup_minutes: 2,
+    is_reserve: true,
+  }
+}
+
+test "a time may have an offset" {
+  expect read(plan_json.replace("06:00:00Z", "11:45:00+05:45")) == read(plan_json)
+}
+
+test "a plan that couldn't work is refused" {
+  expect refusal("05:30:00", "06:00:01") == "the arrival is before the start"
+  expect refusal("07:15:00", "06:19:59")
+    == "20 min won't fit between the arrival and the turnaround"
+  expect refusal("07:15:00", "06:20:00") == "accepted"
+  expect refusal("Lake", "glacier") == "two stations are named glacier"
+  expect refusal("05:30:00", "05:52:00")
+    == "the start leaves no time to wake High Pass and warm it up before the arrival"
+  expect refusal(`"stations": 3`, `"stations": 5`)
+    == "5 directions are needed, but stations with enough battery lie in only 4"
+  expect refusal(`"minutes": 20`, `"minutes": 53`)
+    == "3 directions are needed, but stations with enough battery lie in only 2"
+}
+
+test "a mistake in a field is named" {
+  expect refusal(`"SW"`, `"SSW"`).contains("stations[1].direction")
+  expect refusal(`"reserve"`, `"reserved"`).contains("reserved")
+  expect refusal("Lake", `La\nke`).contains("must be a line of text")
+  expect refusal("06:00:00Z", "06:00:00.5Z").contains("must be a whole second")
+  expect refusal(`"satellites": 5`, `"satellites": 0`).contains("need.satellites")
+}
