@@ -111,6 +111,10 @@ pub fn Ledger.add_station(edit self, station: Int, added: Observation) {
   }
 }
 
+pub spec fn Ledger.seconds_of(self, station: Int) -> Int {
+  if @pairs.get(station) is some(pair) { pair.usable.size } else { 0 }
+}
+
 pub fn Ledger.usable_seconds(self, station: Int) -> Int { @pairs[station].usable.size }
 
 pub fn Ledger.usable_spans(self, station: Int) -> List<Span> { spans.of(@pairs[station].usable) }

@@ -1,4 +1,6 @@
 // The words that the surveyors read.
+import ./goal
+import ./overlap { Ledger }
 import ./plans { Plan }
 import ./spans { timestamp }
 
@@ -8,4 +10,42 @@ pub fn heading(plan: Plan) -> Text {
   satellites = need.satellites.with_noun("shared satellite", "shared satellites")
   "Needed: {need.minutes} min of at least {satellites} with {stations}.\n"
     + "Arrival {timestamp(plan.arrival)}, turnaround {timestamp(plan.turnaround)}.\n\n"
+}
+
+// Such as 20m05s.
+fn length(seconds: Int) -> Text { "{seconds / 60}m{(seconds % 60).zero_pad(2)}s" }
+
+// The verdict, and then each pair that shared anything, with its spans.
+pub fn results(plan: Plan, ledger: Ledger) -> Text {
+  var complete = "", short = ""
+  for i in 0..plan.stations.size {
+    if goal.has_minutes(plan, ledger, i) {
+      complete.add(pair(plan, ledger, i))
+    } else if ledger.usable_seconds(i) > 0 {
+      short.add(pair(plan, ledger, i))
+    }
+  }
+
+  var text = "\n{verdict(plan, ledger)}\n"
+  if not complete.is_empty() { text.add("\nWorth processing:\n{complete}") }
+  if not short.is_empty() { text.add("\nShort of {plan.need.minutes} min:\n{short}") }
+  text
+}
+
+fn verdict(plan: Plan, ledger: Ledger) -> Text {
+  done = goal.done_directions(plan, ledger)
+  word = if goal.is_met(plan, ledger) { "Success" } else { "Not enough" }
+  names = if done.is_empty() { "" } else { " ({done.map(each => each.label()).join(", ")})" }
+  "{word}: {done.size.with_noun("direction", "directions")}{names}, with {plan.need.stations} needed."
+}
+
+fn pair(plan: Plan, ledger: Ledger, index: Int) -> Text {
+  station = plan.stations[index]
+  total = length(ledger.usable_seconds(index))
+  var text = "  Summit + {station.name} ({station.direction.label()}): {total}\n"
+  for span in ledger.usable_spans(index) {
+    text.add("    {timestamp(span.from)} to {timestamp(span.to)}  {length(span.seconds())}\n")
+  }
+
+  text
 }
