@@ -1,0 +1,21 @@
+import ./samples { plan_for, station }
+
+fn read_for_two(source: Str) -> Conditions {
+  read(source, plan_for([station("Col", :n), station("Hut", :s)]))
+}
+
+test "sites go by name, and one that's left out has a good day" {
+  expect read_for_two(`{"stations": {"Hut": {"loss_percent": 30}}}`).stations
+    == [Site {}, Site { loss_percent: 30 }]
+}
+
+test "mistakes are refused" {
+  expect read_for_two(`{"stations": {"Hat": {}}}`) fails Invalid {
+    message: "the plan has no station named Hat",
+  }
+
+  expect read_for_two(`{"summit": {"loss_percent": 101}}`) fails Invalid { .. }
+  expect read_for_two(
+    `{"summit": {"radio_down": [{"from": "2027-01-02T00:00:00Z", "to": "2027-01-01T00:00:00Z"}]}}`
+  ) fails Invalid { .. }
+}
