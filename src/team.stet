@@ -1,0 +1,40 @@
+// The coordinator's line to the climbers: what to tell them, and when.
+import ./messages { Call, TeamPoll, TeamReply, poll_interval }
+import ./spans { Second }
+
+pub type Team {
+  pub readonly turnaround: Second,
+  pub readonly last_call: Call? = none,
+  pub readonly has_left: Bool = false,  // They've confirmed a call, and sent their last summary.
+  pub readonly received_through: Second,
+  next_poll: Second,
+}
+
+pub fn Team.new(start: Second, turnaround: Second) -> Team {
+  Team { turnaround, received_through: start, next_poll: start }
+}
+
+pub fn Team.hear(edit self, reply: TeamReply) {
+  @received_through = max(@received_through, reply.summary.through)
+  if reply.has_heard_call { @has_left = true }
+}
+
+// Returns the message that's due now, if any. A new call never waits for the next regular poll.
+pub fn Team.poll(edit self, now: Second, has_enough: Bool) -> TeamPoll? {
+  claim if result is some(poll) { @last_call == poll.call } else { @last_call == old @last_call }
+
+  // Climbers who may still be up there are turned around, whatever has been collected.
+  claim if now >= @turnaround and not @has_left { @last_call == :turn_around }
+
+  // Until then, they're told to leave as soon as there's enough, and never without it.
+  claim if now < @turnaround and not @has_left {
+    @last_call == if has_enough { :leave } else { none }
+  }
+
+  if @has_left { return none }
+  call: Call? = if now >= @turnaround { :turn_around } else if has_enough { :leave } else { none }
+  if call == @last_call and now < @next_poll { return none }
+  @last_call = call
+  @next_poll = now + poll_interval
+  TeamPoll { call, received_through: @received_through }
+}
