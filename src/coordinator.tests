@@ -1,0 +1,62 @@
+import ./messages { StationReply, TeamReply }
+import ./receiver { Summary }
+import ./samples { clear_sky, plan_for, station }
+
+fn recorded(to: Second) -> Summary {
+  Summary { sent_at: to, observations: [clear_sky(600, to)], through: to, battery_left: 3000 }
+}
+
+fn from_station(station: Int, order_number: Int, to: Second) -> Message {
+  :station_reply(StationReply { station, order_number, summary: recorded(to) })
+}
+
+fn from_team(to: Second, has_heard_call: Bool = false) -> Message {
+  :team_reply(TeamReply { has_heard_call, summary: recorded(to) })
+}
+
+const window = Span { from: 600, to: 2400 }
+
+// Its first step has been taken.
+fn with_two_stations() -> Coordinator {
+  var coordinator = Coordinator(plan_for([station("Col", :n), station("Hut", :s)]))
+  expect coordinator.step(0, []).events == [:woken(0, window), :woken(1, window)]
+  coordinator
+}
+
+test "an order is repeated every 20 seconds" {
+  var coordinator = with_two_stations()
+  expect coordinator.step(19, []).to_send.is_empty()
+  expect coordinator.step(20, []).to_send.map(each => each.0) == [:summit, :station(0), :station(1)]
+}
+
+test "each station stops when it has its minutes, and the last one frees the climbers" {
+  var coordinator = with_two_stations()
+  expect coordinator.step(901, [from_station(0, 1, 900)]).events.is_empty()
+  expect coordinator.step(902, [from_team(900), from_station(1, 1, 899)]).events == [:stopped(0)]
+  expect coordinator.step(903, [from_station(1, 1, 900)]).events == [:called(:leave), :stopped(1)]
+
+  // A reply to the old order doesn't show that the station has stopped.
+  replies = [from_team(904, true), from_station(0, 2, 903), from_station(1, 1, 902)]
+  expect coordinator.step(905, replies) == Step { events: [:team_left] }
+  expect coordinator.step(906, [from_station(1, 2, 904)]) == Step { is_last: true }
+}
+
+test "late summaries still count after the turnaround" {
+  var coordinator = with_two_stations()
+  expect coordinator.step(2400, []).events == [:called(:turn_around), :stopped(0), :stopped(1)]
+  last = coordinator.step(2500, [
+    from_team(2400, true),
+    from_station(0, 2, 2400),
+    from_station(1, 2, 2400),
+  ])
+  expect last.is_last and goal.is_met(coordinator.plan, coordinator.ledger)
+}
+
+test "the wait for those who never answer has an end" {
+  var coordinator = with_two_stations()
+  _ = coordinator.step(2400, [])
+  expect not coordinator.step(2699, []).is_last
+  last = coordinator.step(2700, [])
+  expect last.is_last
+  expect last.events == [:team_unconfirmed, :station_unconfirmed(0), :station_unconfirmed(1)]
+}
