@@ -115,3 +115,5 @@ fn Coordinator.close(self, edit step: Step) {
     if not contact.is_settled() { step.events.push(:station_unconfirmed(i)) }
   }
 }
+
+pub fn Coordinator.into_ledger(take self) -> Ledger { take @ledger }

@@ -6,11 +6,24 @@ fn with_tool(scene: fn()) {
   scenarios.run(main, autostart: false, files: [("plan", plan_json)], scene)
 }
 
-test "the plan is read back" with scenarios {
+test "a good day ends with 0 and the spans to process" with scenarios {
   with_tool(() => {
-    expect run_command("plan").stdout.starts_with(
-      "Needed: 20 min of at least 5 shared satellites with 3 stations in different directions.\n"
+    result = run_command("plan")
+    expect result.exit_code == 0 and result.stderr == ""
+    expect result.stdout.contains("06:20:02  TO THE CLIMBERS: enough is safely recorded.")
+    expect result.stdout.contains(
+      "  Summit + Glacier (N): 20m03s\n    2027-05-23T06:00:00Z to 2027-05-23T06:20:03Z  20m03s\n"
     )
+  })
+}
+
+test "a day without enough ends with 1, after the turnaround" with scenarios {
+  with_tool(() => {
+    write_file("day", `{"summit": {"fails_at": "2027-05-23T06:10:30Z"}}`)
+    result = run_command("plan day")
+    expect result.exit_code == 1 and result.stderr == ""
+    expect result.stdout.contains("07:15:00  TO THE CLIMBERS: it's turnaround time.")
+    expect result.stdout.contains("Short of 20 min:\n  Summit + Glacier (N): 10m00s\n")
   })
 }
 
@@ -21,6 +34,10 @@ test "bad input ends with 2" with scenarios {
     write_file("early", plan_json.replace("05:30:00", "06:30:00"))
     expect run_command("early")
       == CommandResult { exit_code: 2, stderr: "summit: early: the arrival is before the start\n" }
+    write_file("day", `{"stations": {"Col": {}}}`)
+    expect run_command("plan day")
+      == CommandResult { exit_code: 2, stderr: "summit: day: the plan has no station named Col\n" }
+    expect run_command("plan --speed 0").exit_code == 2
     expect run_command("").exit_code == 2
   })
 }

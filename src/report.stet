@@ -1,8 +1,10 @@
 // The words that the surveyors read.
+import ./coordinator { Event }
 import ./goal
 import ./overlap { Ledger }
 import ./plans { Plan }
-import ./spans { timestamp }
+import ./receiver { Receiver }
+import ./spans { Second, clock_time, timestamp }
 
 pub fn heading(plan: Plan) -> Text {
   need = plan.need
@@ -10,6 +12,26 @@ pub fn heading(plan: Plan) -> Text {
   satellites = need.satellites.with_noun("shared satellite", "shared satellites")
   "Needed: {need.minutes} min of at least {satellites} with {stations}.\n"
     + "Arrival {timestamp(plan.arrival)}, turnaround {timestamp(plan.turnaround)}.\n\n"
+}
+
+pub fn news(plan: Plan, now: Second, event: Event) -> Text {
+  words: Text = match event {
+    :woken(i, window) => "{title(plan, i)}: told to be recording by {clock_time(window.from)}"
+    :stopped(i) => "{title(plan, i)}: told to switch off"
+    :station_unconfirmed(i) =>
+      "{title(plan, i)}: never confirmed that it's off, and may hold more data"
+    :called(:leave) => "TO THE CLIMBERS: enough is safely recorded. You can leave."
+    :called(:turn_around) => "TO THE CLIMBERS: it's turnaround time. Come down now."
+    :team_left => "Climbers: confirmed, and on their way down"
+    :team_unconfirmed => "WARNING: the climbers never confirmed the call"
+  }
+
+  "{clock_time(now)}  {words}\n"
+}
+
+fn title(plan: Plan, index: Int) -> Text {
+  station = plan.stations[index]
+  "{station.name} ({station.direction.label()})"
 }
 
 // Such as 20m05s.
@@ -40,11 +62,18 @@ fn verdict(plan: Plan, ledger: Ledger) -> Text {
 }
 
 fn pair(plan: Plan, ledger: Ledger, index: Int) -> Text {
-  station = plan.stations[index]
-  total = length(ledger.usable_seconds(index))
-  var text = "  Summit + {station.name} ({station.direction.label()}): {total}\n"
+  var text = "  Summit + {title(plan, index)}: {length(ledger.usable_seconds(index))}\n"
   for span in ledger.usable_spans(index) {
     text.add("    {timestamp(span.from)} to {timestamp(span.to)}  {length(span.seconds())}\n")
+  }
+
+  text
+}
+
+pub fn batteries(plan: Plan, receivers: [Receiver]) -> Text {
+  var text = "\nBattery used:\n"
+  for i, receiver in receivers {
+    text.add("  {title(plan, i)}: {length(receiver.seconds_used)}\n")
   }
 
   text

@@ -19,8 +19,8 @@ expect_text() {
   grep -qF -- "$2" "$1" || { echo "expected '$2' in $1, but got: $(cat "$1")"; exit 1; }
 }
 
-expect_exit 0 "$PROGRAM" "$examples/plan.json"
-expect_text out 'Needed: 20 min'
+expect_exit 0 "$PROGRAM" "$examples/plan.json" --speed 100000
+expect_text out 'Success: 3 directions'
 
 expect_exit 2 "$PROGRAM" missing
 expect_text err 'no such file or folder'

@@ -1,0 +1,98 @@
+// Runs the coordinator, the climbers, each station and the clock as tasks of their own, which share
+// nothing but the radio.
+import tasks
+import ./air { Air, Airwaves, Speed }
+import ./conditions { Conditions }
+import ./coordinator { Coordinator, Event }
+import ./messages { StationReply, TeamReply }
+import ./overlap { Ledger }
+import ./plans { Plan }
+import ./receiver { Receiver }
+import ./spans { Second, Span }
+
+// The ledger has what the coordinator heard, and the receivers have what really happened.
+pub data Outcome { ledger: Ledger, summit: Receiver, stations: List<Receiver> }
+
+// `announce` mustn't wait, since the clock stands still until it returns.
+pub fn run(
+  plan: Plan,
+  mountain: Conditions,
+  seed: Int,
+  speed: Speed,
+  announce: fn(Second, Event),
+) -> Outcome {
+  var coordinator = Coordinator(plan)
+  with Air = Airwaves(mountain, seed, plan.start) {
+    var (end, summit, stations, _) = tasks.race(
+      () => coordinate(edit coordinator, announce),
+      () => play_climbers(plan, mountain),
+      () => tasks.map_index(plan.stations.size, i => play_station(plan, mountain, i)),
+      () => air.keep_time(plan.start, speed),
+    )
+
+    // A receiver that never heard its last order has been using its battery since.
+    summit.run_until(end)
+    for edit station in stations { station.run_until(end) }
+    Outcome { ledger: coordinator.into_ledger(), summit, stations }
+  }
+}
+
+// Returns the second in which the survey ended.
+fn coordinate(edit coordinator: Coordinator, announce: fn(Second, Event)) -> Second {
+  var heard = air.Heard { now: coordinator.plan.start, messages: [] }
+  loop {
+    now = heard.now
+    step = coordinator.step(now, heard.messages)
+    for (node, message) in step.to_send { Air.send(:coordinator, node, message) }
+    for event in step.events { announce(now, event) }
+    if step.is_last { return now }
+    heard = air.listen(:coordinator, alarm: now + 1) else return now
+  }
+}
+
+fn play_station(plan: Plan, mountain: Conditions, index: Int) -> Receiver {
+  var device = receiver.at_station(plan.stations[index], mountain.stations[index], plan.start)
+  var order_number = 0
+  while air.listen(:station(index)) is some(heard) {
+    device.run_until(heard.now)
+    if device.has_failed() { continue }
+
+    for message in heard.messages {
+      :order(order) = message else panic("a station is only sent orders")
+      device.mark_delivered(order.received_through)
+      if order.number <= order_number { continue }  // It's a repeat, or it was overtaken.
+      order_number = order.number
+      if order.window is some(window) { device.record(window) } else { device.stop() }
+    }
+
+    reply = StationReply { station: index, order_number, summary: device.summary() }
+    Air.send(:station(index), :coordinator, :station_reply(reply))
+  }
+
+  device
+}
+
+// The climbers have their own radio, so they answer even if their receiver fails. They also have a
+// watch, so they stop recording at the turnaround even if no call gets through.
+fn play_climbers(plan: Plan, mountain: Conditions) -> Receiver {
+  var device = receiver.at_summit(mountain.summit, plan.start), has_heard_call = false
+  device.record(Span { from: plan.arrival, to: plan.turnaround })
+  while air.listen(:summit) is some(heard) {
+    device.run_until(heard.now)
+    for message in heard.messages {
+      :team_poll(poll) = message else panic("the climbers are only sent polls")
+      device.mark_delivered(poll.received_through)
+      if poll.call is not none {
+        has_heard_call = true
+        device.stop()
+      }
+    }
+
+    Air.send(:summit, :coordinator, :team_reply(TeamReply {
+      has_heard_call,
+      summary: device.summary(),
+    }))
+  }
+
+  device
+}

@@ -1,0 +1,162 @@
+import ./conditions { Period, Site }
+import ./samples { plan_for, station }
+
+data Run { outcome: Outcome, news: List<(Second, Event)> }
+
+fn play(plan: Plan, mountain: Conditions, seed: Int = 1) -> Run {
+  var news = List<(Second, Event)>()
+  outcome = run(plan, mountain, seed, 1_000_000, (now, event) => news.push((now, event)))
+  Run { outcome, news }
+}
+
+fn Run.time_of(self, event: Event) -> Second? { @news.first_where(item => item.1 == event)?.0 }
+
+fn Run.totals(self) -> List<Int> {
+  List.filled_by(@outcome.stations.size, i => @outcome.ledger.usable_seconds(i))
+}
+
+fn at(second: Second) -> Moment { Moment.from_seconds(second) }
+
+fn during(from: Second, to: Second) -> List<Period> { [Period { from: at(from), to: at(to) }] }
+
+fn two_stations() -> Plan { plan_for([station("Col", :n), station("Hut", :s)]) }
+
+test "on a good day the climbers wait only for their minutes" {
+  day = play(two_stations(), Conditions { stations: [Site {}, Site {}] })
+  expect day.time_of(:called(:leave)) == 902 and day.time_of(:called(:turn_around)) is none
+  expect day.totals() == [303, 303]
+  expect day.outcome.stations.all(device => device.seconds_used == 60 + 303)
+}
+
+test "what's recorded while a radio is down counts once it's back" {
+  day = play(two_stations(), Conditions {
+    stations: [Site { radio_down: during(500, 1500) }, Site {}],
+  })
+
+  expect day.time_of(:called(:leave)) == 1502 and day.totals()[0] == 903
+}
+
+test "with every radio dead, the turnaround is still sent on time" {
+  dead = Site { loss_percent: 100 }
+  day = play(two_stations(), Conditions { summit: dead, stations: [dead, dead] })
+  expect day.time_of(:called(:turn_around)) == 2400 and day.time_of(:team_unconfirmed) == 2700
+  expect day.totals() == [0, 0]
+}
+
+test "a station that can't be told to stop stops itself at the turnaround" {
+  day = play(two_stations(), Conditions {
+    stations: [Site { radio_down: during(500, 9000) }, Site {}],
+  })
+
+  expect day.outcome.stations[0].seconds_used == 60 + 1800
+}
+
+type When = Int where 0 <= it <= 45
+type Loss = Int where 0 <= it <= 10
+type Lag = u32 where 1 <= it <= 400
+type Horizon = Int where 0 <= it <= 50
+
+type Trouble =
+  | lossy(Loss)
+  | slow(Lag)
+  | radio_down(When, When)
+  | snow(When, When)
+  | walled_in(Horizon)
+  | cold_battery(When)
+  | breaks(When)
+
+type Troubles = List<Trouble> where it.size <= 3
+
+fn site_with(troubles: Troubles) -> Site {
+  var site = Site {}
+  for trouble in troubles {
+    match trouble {
+      :lossy(tenths) => site.loss_percent = tenths * 10
+      :slow(lag) => site.max_delay_seconds = lag
+      :radio_down(from, minutes) => site.radio_down += during(from * 60, (from + minutes) * 60 + 7)
+      :snow(from, minutes) => site.sky_blocked += during(from * 60, (from + minutes) * 60 + 7)
+      :walled_in(degrees) => site.horizon_degrees = degrees
+      :cold_battery(minutes) => site.battery_minutes = u32(minutes)
+      :breaks(minute) => site.fails_at = at(minute * 60 + 13)
+    }
+  }
+
+  site
+}
+
+// The numbers of the satellites that are on a receiver's card for each second.
+fn on_card(device: Receiver) -> Map<Second, List<Int>> {
+  var seen = Map<Second, List<Int>>()
+  for observation in device.card {
+    numbers = List.filled_by(64, n => n).filter(n => (observation.satellites >> n) % 2 == 1)
+    for second in observation.span.from..observation.span.to { seen[second] = numbers }
+  }
+
+  seen
+}
+
+// The seconds that are really worth processing, judged from the two cards.
+fn truly_shared(summit: Receiver, device: Receiver) -> List<Second> {
+  at_summit = on_card(summit)
+  var shared = List<Second>()
+  for second, numbers in on_card(device) {
+    others = at_summit.get(second) else continue
+    if numbers.count(n => others.has(n)) >= 4 { shared.push(second) }
+  }
+
+  shared
+}
+
+fn check_promises(plan: Plan, day: Run) {
+  left_at = day.time_of(:called(:leave))
+  var done_at_leaving = Set<plans.Direction>()
+  for i, device in day.outcome.stations {
+    truth = truly_shared(day.outcome.summit, device)
+    var listed = List<Second>()
+    for span in day.outcome.ledger.usable_spans(i) {
+      for second in span.from..span.to { listed.push(second) }
+    }
+
+    expect Set.of(truth).has_all(Set.of(listed)) and listed.size == day.totals()[i]
+
+    // If both have signed off, nothing on their cards is missing.
+    if day.time_of(:team_left) is not none and day.time_of(:station_unconfirmed(i)) is none {
+      expect listed == truth
+    }
+
+    if left_at is some(time) and truth.count(second => second < time) >= 300 {
+      done_at_leaving.add(plan.stations[i].direction)
+    }
+  }
+
+  if left_at is not none { expect done_at_leaving.size >= 2 }
+  if day.time_of(:team_left) is some(time) and time <= 2400 {
+    expect left_at is not none and day.time_of(:called(:turn_around)) is none
+  } else {
+    expect day.time_of(:called(:turn_around)) == 2400
+  }
+}
+
+fn three_stations() -> Plan {
+  plan_for([station("Col", :n), station("Hut", :s), station("Tarn", :n)])
+}
+
+test "whatever the mountain does, the promises hold" (
+  summit: Troubles,
+  sites: [Troubles; 3],
+  seed: u8,
+) {
+  set_time_limit(120s)
+  mountain = Conditions { summit: site_with(summit), stations: sites.map(each => site_with(each)) }
+  check_promises(three_stations(), play(three_stations(), mountain, seed))
+}
+
+test "the order in which tasks run changes nothing" {
+  set_time_limit(120s)
+  weak = Site { loss_percent: 40, max_delay_seconds: 45 }
+  mountain = Conditions { summit: weak, stations: [weak, weak, weak] }
+  usual = play(three_stations(), mountain)
+  shuffled = simulate(only: [], () => play(three_stations(), mountain))
+  expect shuffled.news == usual.news and shuffled.totals() == usual.totals()
+  check_promises(three_stations(), shuffled)
+}
