@@ -1,32 +1,85 @@
-// The coordinator's line to one station: what it has been told, and what it has answered.
+// The coordinator's line to one station: what it has been told, what it has answered, and so how
+// far it can be counted on.
 import ./messages { Order, StationReply, poll_interval }
+import ./plans { Station }
 import ./spans { Second, Span }
 
 pub type Contact {
+  warmup: Int,
   pub readonly window: Span? = none,  // When it should record, or none if it should sleep.
   order_number: Int = 0,
   confirmed_number: Int = 0,
   next_poll: Second,
   pub readonly received_through: Second,
+  quiet_since: Second,
+  powered_at: Second,  // When its window has it switch on, if it has one.
+  battery_left: Int,
+  battery_read_at: Second,
 }
 
-pub fn Contact.new(start: Second) -> Contact {
-  Contact { next_poll: start, received_through: start }
+pub fn Contact.new(station: Station, start: Second) -> Contact {
+  Contact {
+    warmup: station.warmup(),
+    next_poll: start,
+    received_through: start,
+    quiet_since: start,
+    powered_at: start,
+    battery_left: station.battery(),
+    battery_read_at: start,
+  }
 }
 
 pub fn Contact.order(edit self, now: Second, window: Span?) {
+  if @is_settled() { @quiet_since = now }  // Nobody was asking it to speak.
+  if window is some(span) { @powered_at = @power_time(now, span.from) }
   @window = window
   @order_number += 1
   @next_poll = now
 }
 
-pub fn Contact.hear(edit self, reply: StationReply) {
+// When it would switch on, or already has, to record from `arrival`.
+fn Contact.power_time(self, now: Second, arrival: Second) -> Second {
+  earliest = if @window is none { now } else { min(now, @powered_at) }
+  max(earliest, arrival - @warmup)
+}
+
+pub fn Contact.hear(edit self, now: Second, reply: StationReply) {
+  @quiet_since = now
   @confirmed_number = max(@confirmed_number, reply.order_number)
   @received_through = max(@received_through, reply.summary.through)
+
+  // The first reading of a flat battery is kept, since it's the nearest to when it gave out.
+  if reply.summary.sent_at > @battery_read_at and @battery_left > 0 {
+    @battery_left = reply.summary.battery_left
+    @battery_read_at = reply.summary.sent_at
+  }
 }
 
 // It's known to be asleep. The reply that said so brought the last of its data.
 pub fn Contact.is_settled(self) -> Bool { @window is none and @confirmed_number == @order_number }
+
+pub fn Contact.is_silent(self, now: Second, patience: Int) -> Bool {
+  not @is_settled() and now - @quiet_since >= patience
+}
+
+pub data Forecast { finish: Second, battery_end: Second }
+
+// When it would have its minutes if it were on and all went well, and when its battery would give
+// out. Seconds that either end has yet to report are taken to be good.
+pub fn Contact.forecast(
+  self,
+  now: Second,
+  arrival: Second,
+  summit_through: Second,
+  missing: Int,
+) -> Forecast {
+  powered_at = @power_time(now, arrival)
+  unknown_from = max(powered_at + @warmup, min(@received_through, summit_through))
+  Forecast {
+    finish: unknown_from + missing,
+    battery_end: max(powered_at, @battery_read_at) + @battery_left,
+  }
+}
 
 // Returns the message that's due now, if any.
 pub fn Contact.poll(edit self, now: Second) -> Order? {

@@ -4,6 +4,7 @@ import ./goal
 import ./messages { Call, Message, Node }
 import ./overlap { Ledger }
 import ./plans { Plan }
+import ./roster { Standing }
 import ./spans { Second, Span }
 import ./team { Team }
 
@@ -11,6 +12,7 @@ import ./team { Team }
 pub type Event =
   | woken(station: Int, window: Span)
   | stopped(station: Int)
+  | reassessed(station: Int, Standing)
   | called(Call)
   | team_left
   | team_unconfirmed
@@ -22,11 +24,15 @@ pub data Step {
   is_last: Bool = false,
 }
 
+type Sky { judged_through: Second, is_poor: Bool = false }
+
 pub type Coordinator {
   pub readonly plan: Plan,
   pub readonly ledger: Ledger,
   team: Team,
   contacts: List<Contact>,
+  skies: List<Sky>,
+  standings: List<Standing>,  // As last announced.
   first_call_at: Second? = none,
 }
 
@@ -35,28 +41,32 @@ pub fn Coordinator.new(plan: Plan) -> Coordinator {
     plan,
     ledger: Ledger(plan.stations.size, plan.need.satellites),
     team: Team(plan.start, plan.turnaround),
-    contacts: plan.stations.map(_ => Contact(plan.start)),
+    contacts: plan.stations.map(station => Contact(station, plan.start)),
+    skies: List.filled(plan.stations.size, Sky { judged_through: plan.start }),
+    standings: List.filled(plan.stations.size, Standing.sound),
   }
 }
 
 // Call this in every second, with the messages that came in it.
 pub fn Coordinator.step(edit self, now: Second, heard: [Message]) -> Step {
   var step = Step {}
-  for message in heard { @hear(message, edit step.events) }
+  for message in heard { @hear(now, message, edit step.events) }
   @call_team(now, edit step)
+  @judge_skies()
+  @announce_standings(now, edit step.events)
   @direct_stations(now, edit step)
   if @is_over(now) { @close(edit step) }
   step
 }
 
-fn Coordinator.hear(edit self, message: Message, edit events: List<Event>) {
+fn Coordinator.hear(edit self, now: Second, message: Message, edit events: List<Event>) {
   match message {
     :station_reply(reply) => {
       for observation in reply.summary.observations {
         @ledger.add_station(reply.station, observation)
       }
 
-      @contacts[reply.station].hear(reply)
+      @contacts[reply.station].hear(now, reply)
     }
     :team_reply(reply) => {
       for observation in reply.summary.observations { @ledger.add_summit(observation) }
@@ -74,6 +84,39 @@ fn Coordinator.call_team(edit self, now: Second, edit step: Step) {
   if poll.call is some(call) and call != previous {
     step.events.push(:called(call))
     if @first_call_at is none { @first_call_at = now }
+  }
+}
+
+fn Coordinator.standing(self, now: Second, station: Int) -> Standing {
+  contact = @contacts[station]
+  missing = @plan.need.seconds() - @ledger.usable_seconds(station)
+  forecast = contact.forecast(now, @plan.arrival, @team.received_through, missing)
+  if contact.is_silent(now, @plan.patience) { return :silent }
+  if forecast.finish > @plan.turnaround { return :too_late }
+  if forecast.finish > forecast.battery_end { return :low_battery }
+  if @skies[station].is_poor { :poor_sky } else { :sound }
+}
+
+// A station's sky is poor if it wasted most of the latest stretch that both ends have reported.
+fn Coordinator.judge_skies(edit self) {
+  for i, edit sky in @skies {
+    to = min(@contacts[i].received_through, @team.received_through)
+    if to <= sky.judged_through { continue }
+    stretch = Span { from: max(to - @plan.patience, @plan.start), to }
+    sky = Sky {
+      judged_through: to,
+      is_poor: @ledger.wasted_seconds(i, stretch) * 2 > @plan.patience,
+    }
+  }
+}
+
+fn Coordinator.announce_standings(edit self, now: Second, edit events: List<Event>) {
+  if @first_call_at is not none { return }
+  for i in 0..@contacts.size {
+    if @contacts[i].window is none or goal.has_minutes(@plan, @ledger, i) { continue }
+    standing = @standing(now, i)
+    if standing != @standings[i] { events.push(:reassessed(i, standing)) }
+    @standings[i] = standing
   }
 }
 

@@ -31,7 +31,7 @@ test "an order is repeated every 20 seconds" {
 
 test "each station stops when it has its minutes, and the last one frees the climbers" {
   var coordinator = with_two_stations()
-  expect coordinator.step(901, [from_station(0, 1, 900)]).events.is_empty()
+  expect coordinator.step(901, [from_station(0, 1, 900), from_station(1, 1, 700)]).events.is_empty()
   expect coordinator.step(902, [from_team(900), from_station(1, 1, 899)]).events == [:stopped(0)]
   expect coordinator.step(903, [from_station(1, 1, 900)]).events == [:called(:leave), :stopped(1)]
 

@@ -118,3 +118,17 @@ pub spec fn Ledger.seconds_of(self, station: Int) -> Int {
 pub fn Ledger.usable_seconds(self, station: Int) -> Int { @pairs[station].usable.size }
 
 pub fn Ledger.usable_spans(self, station: Int) -> List<Span> { spans.of(@pairs[station].usable) }
+
+// How many of these seconds the station recorded in vain, though the summit had enough satellites.
+pub fn Ledger.wasted_seconds(self, station: Int, span: Span) -> Int {
+  pair = @pairs[station]
+  var wasted = 0
+  for second in span.from..span.to {
+    if pair.usable.has(second) or not pair.track.has(second) { continue }
+    if @summit.get(second) is some(in_view) and in_view.count_ones() >= @min_satellites {
+      wasted += 1
+    }
+  }
+
+  wasted
+}

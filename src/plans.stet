@@ -47,7 +47,7 @@ pub data Plan {
   turnaround: Second,
   need: Need,
   stations: List<Station>,
-  patience: Int,      // How many seconds a station may be silent before it's taken to have failed.
+  patience: Int,      // How many seconds a station may be in trouble before it's given up on.
   collect_time: Int,  // How many seconds to wait for late summaries at the end.
 }
 
@@ -57,12 +57,9 @@ data PlanFile is Json {
   turnaround: Time,
   need: Need,
   stations: List<Station>,
-  patience_minutes: Patience = 5,
+  patience_minutes: SomeMinutes = 5,
   collect_minutes: Minutes = 15,
 }
-
-// Stations report once a minute, so with any less, a healthy one would seem to have failed.
-type Patience = u32 where it >= 2, "must be at least 2"
 
 // Why a file can't be used, in words for the person who wrote it.
 pub data Invalid { message: Text }

@@ -18,6 +18,7 @@ pub fn news(plan: Plan, now: Second, event: Event) -> Text {
   words: Text = match event {
     :woken(i, window) => "{title(plan, i)}: told to be recording by {clock_time(window.from)}"
     :stopped(i) => "{title(plan, i)}: told to switch off"
+    :reassessed(i, standing) => "{title(plan, i)}: {standing.description}"
     :station_unconfirmed(i) =>
       "{title(plan, i)}: never confirmed that it's off, and may hold more data"
     :called(:leave) => "TO THE CLIMBERS: enough is safely recorded. You can leave."

@@ -1,4 +1,5 @@
 import ./conditions { Period, Site }
+import ./roster
 import ./samples { plan_for, station }
 
 data Run { outcome: Outcome, news: List<(Second, Event)> }
@@ -159,4 +160,34 @@ test "the order in which tasks run changes nothing" {
   shuffled = simulate(only: [], () => play(three_stations(), mountain))
   expect shuffled.news == usual.news and shuffled.totals() == usual.totals()
   check_promises(three_stations(), shuffled)
+}
+
+// The changes in how the first of two stations is judged.
+fn standings(site: Site, summit: Site = Site {}) -> List<(Second, roster.Standing)> {
+  day = play(two_stations(), Conditions { summit, stations: [site, Site {}] })
+  day.news.filter_map(((now, event)) => if event is :reassessed(0, standing) {
+    (now, standing)
+  } else {
+    none
+  })
+}
+
+test "a station is given up on after three minutes of silence, and trusted when it's back" {
+  expect standings(Site { fails_at: at(700) }) == [(682 + 180, :silent)]
+  expect standings(Site { radio_down: during(100, 400) }) == [(82 + 180, :silent), (402, :sound)]
+  expect standings(Site { radio_down: during(100, 240) }).is_empty()
+}
+
+test "a battery that won't last is noticed before it's used" {
+  expect standings(Site { battery_minutes: 5 }).first() == (2, :low_battery)
+  expect standings(Site { battery_minutes: 6 }).is_empty()
+}
+
+test "snow on the antenna is noticed, and so is running out of time" {
+  expect standings(Site { sky_blocked: during(0, 9000) }) == [(722, :poor_sky), (2162, :too_late)]
+}
+
+test "a station isn't blamed for the summit's sky or silence" {
+  expect standings(Site {}, summit: Site { sky_blocked: during(0, 1500) }).is_empty()
+  expect standings(Site {}, summit: Site { radio_down: during(0, 2300) }).is_empty()
 }
