@@ -4,7 +4,7 @@ import ./goal
 import ./messages { Call, Message, Node }
 import ./overlap { Ledger }
 import ./plans { Plan }
-import ./roster { Standing }
+import ./roster { Candidate, Standing }
 import ./spans { Second, Span }
 import ./team { Team }
 
@@ -13,6 +13,7 @@ pub type Event =
   | woken(station: Int, window: Span)
   | stopped(station: Int)
   | reassessed(station: Int, Standing)
+  | short_of_stations
   | called(Call)
   | team_left
   | team_unconfirmed
@@ -33,6 +34,7 @@ pub type Coordinator {
   contacts: List<Contact>,
   skies: List<Sky>,
   standings: List<Standing>,  // As last announced.
+  is_short: Bool = false,
   first_call_at: Second? = none,
 }
 
@@ -52,8 +54,6 @@ pub fn Coordinator.step(edit self, now: Second, heard: [Message]) -> Step {
   var step = Step {}
   for message in heard { @hear(now, message, edit step.events) }
   @call_team(now, edit step)
-  @judge_skies()
-  @announce_standings(now, edit step.events)
   @direct_stations(now, edit step)
   if @is_over(now) { @close(edit step) }
   step
@@ -87,14 +87,30 @@ fn Coordinator.call_team(edit self, now: Second, edit step: Step) {
   }
 }
 
-fn Coordinator.standing(self, now: Second, station: Int) -> Standing {
-  contact = @contacts[station]
-  missing = @plan.need.seconds() - @ledger.usable_seconds(station)
+fn Coordinator.assess(self, now: Second, index: Int) -> Candidate {
+  contact = @contacts[index]
+  missing = @plan.need.seconds() - @ledger.usable_seconds(index)
   forecast = contact.forecast(now, @plan.arrival, @team.received_through, missing)
-  if contact.is_silent(now, @plan.patience) { return :silent }
-  if forecast.finish > @plan.turnaround { return :too_late }
-  if forecast.finish > forecast.battery_end { return :low_battery }
-  if @skies[station].is_poor { :poor_sky } else { :sound }
+  standing: Standing = if contact.is_silent(now, @plan.patience) {
+    :silent
+  } else if forecast.finish > @plan.turnaround {
+    :too_late
+  } else if forecast.finish > forecast.battery_end {
+    :low_battery
+  } else if @skies[index].is_poor {
+    :poor_sky
+  } else {
+    :sound
+  }
+
+  station = @plan.stations[index]
+  Candidate {
+    direction: station.direction,
+    is_reserve: station.is_reserve,
+    is_on: contact.window is not none,
+    standing,
+    finish: forecast.finish,
+  }
 }
 
 // A station's sky is poor if it wasted most of the latest stretch that both ends have reported.
@@ -110,21 +126,31 @@ fn Coordinator.judge_skies(edit self) {
   }
 }
 
-fn Coordinator.announce_standings(edit self, now: Second, edit events: List<Event>) {
-  if @first_call_at is not none { return }
-  for i in 0..@contacts.size {
-    if @contacts[i].window is none or goal.has_minutes(@plan, @ledger, i) { continue }
-    standing = @standing(now, i)
-    if standing != @standings[i] { events.push(:reassessed(i, standing)) }
-    @standings[i] = standing
+// Returns whether each station should be on.
+fn Coordinator.choose_stations(edit self, now: Second, edit events: List<Event>) -> List<Bool> {
+  if @first_call_at is not none { return List.filled(@contacts.size, false) }
+
+  @judge_skies()
+  done = goal.done_directions(@plan, @ledger)
+  candidates = List.filled_by(@contacts.size, i => @assess(now, i))
+  for i, candidate in candidates {
+    if candidate.is_on
+        and not done.has(candidate.direction)
+        and candidate.standing != @standings[i] {
+      @standings[i] = candidate.standing
+      events.push(:reassessed(i, candidate.standing))
+    }
   }
+
+  chosen = roster.choose(candidates, done, @plan.need.stations)
+  if chosen.is_short and not @is_short { events.push(:short_of_stations) }
+  @is_short = chosen.is_short
+  chosen.should_be_on
 }
 
 fn Coordinator.direct_stations(edit self, now: Second, edit step: Step) {
-  done = goal.done_directions(@plan, @ledger)
-  for i, station in @plan.stations {
-    is_wanted =
-      @first_call_at is none and not station.is_reserve and not done.has(station.direction)
+  should_be_on = @choose_stations(now, edit step.events)
+  for i, is_wanted in should_be_on {
     window: Span? = if is_wanted {
       Span { from: @plan.arrival, to: @plan.turnaround }
     } else {

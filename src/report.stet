@@ -16,11 +16,22 @@ pub fn heading(plan: Plan) -> Text {
 
 pub fn news(plan: Plan, now: Second, event: Event) -> Text {
   words: Text = match event {
-    :woken(i, window) => "{title(plan, i)}: told to be recording by {clock_time(window.from)}"
+    :woken(i, window) => {
+      role = if plan.stations[i].is_reserve { "reserve " } else { "" }
+      is_in_time = now + plan.stations[i].warmup() < window.from
+      when: Text = if is_in_time {
+        "be recording by {clock_time(window.from)}"
+      } else {
+        "switch on now"
+      }
+
+      "{title(plan, i)}: {role}told to {when}"
+    }
     :stopped(i) => "{title(plan, i)}: told to switch off"
     :reassessed(i, standing) => "{title(plan, i)}: {standing.description}"
     :station_unconfirmed(i) =>
       "{title(plan, i)}: never confirmed that it's off, and may hold more data"
+    :short_of_stations => "WARNING: too few directions can be counted on, and no reserve can help"
     :called(:leave) => "TO THE CLIMBERS: enough is safely recorded. You can leave."
     :called(:turn_around) => "TO THE CLIMBERS: it's turnaround time. Come down now."
     :team_left => "Climbers: confirmed, and on their way down"

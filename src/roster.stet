@@ -1,9 +1,60 @@
-// Which stations can be counted on.
+// Chooses which stations should be on.
+import ./plans { Direction }
+import ./spans { Second }
 
+// Only a sound station is counted on.
 pub table Standing | description: Str {
   sound            | "can be counted on again"
   silent           | "has gone silent"
   poor_sky         | "shares too few satellites with the summit"
   low_battery      | "hasn't the battery to get its minutes"
   too_late         | "can't get its minutes before the turnaround"
+}
+
+pub data Candidate {
+  direction: Direction,
+  is_reserve: Bool,
+  is_on: Bool,
+  standing: Standing,
+  finish: Second,  // When it should have its minutes, if it's used.
+}
+
+fn Candidate.is_sleeping_reserve(self) -> Bool { @is_reserve and not @is_on }
+
+// `is_short` says that the chosen stations can't be counted on for enough directions.
+pub data Roster { should_be_on: List<Bool>, is_short: Bool }
+
+pub fn choose(candidates: [Candidate], done: [Direction], needed: Int) -> Roster {
+  // Stations that are already in use go first, and then those that would finish soonest.
+  ranking = List.filled_by(candidates.size, i => i).sorted_by(i => {
+    candidate = candidates[i]
+    (candidate.is_sleeping_reserve(), candidate.finish, candidate.is_reserve)
+  })
+
+  var covered = Set.of(done), is_counted_on = List.filled(candidates.size, false)
+  for i in ranking {
+    candidate = candidates[i]
+    if covered.size < needed and candidate.standing is :sound and covered.add(candidate.direction) {
+      is_counted_on[i] = true
+    }
+  }
+
+  is_short = covered.size < needed
+  should_be_on = List.filled_by(
+    candidates.size,
+    i => not done.has(candidates[i].direction)
+      and (is_counted_on[i] or is_worth_running(candidates[i], is_short)),
+  )
+  Roster { should_be_on, is_short }
+}
+
+// Whether to run a station that isn't being counted on.
+fn is_worth_running(candidate: Candidate, is_short: Bool) -> Bool {
+  if not candidate.is_reserve { return true }
+  match candidate.standing {
+    :sound => false
+    :silent => candidate.is_on  // It may be only the radio that's down.
+    :poor_sky => is_short       // The sky may clear.
+    :low_battery | :too_late => is_short and candidate.is_on
+  }
 }

@@ -138,28 +138,37 @@ fn check_promises(plan: Plan, day: Run) {
   }
 }
 
-fn three_stations() -> Plan {
-  plan_for([station("Col", :n), station("Hut", :s), station("Tarn", :n)])
+fn with_reserves() -> Plan {
+  reserves = [station("Tarn", :n), station("Ridge", :e)].map(each => plans.Station {
+    ..each,
+    is_reserve: true,
+  })
+
+  plan_for([station("Col", :n), station("Hut", :s)] + reserves)
 }
 
 test "whatever the mountain does, the promises hold" (
   summit: Troubles,
-  sites: [Troubles; 3],
+  sites: [Troubles; 4],
   seed: u8,
 ) {
   set_time_limit(120s)
   mountain = Conditions { summit: site_with(summit), stations: sites.map(each => site_with(each)) }
-  check_promises(three_stations(), play(three_stations(), mountain, seed))
+  check_promises(with_reserves(), play(with_reserves(), mountain, seed))
 }
 
 test "the order in which tasks run changes nothing" {
   set_time_limit(120s)
   weak = Site { loss_percent: 40, max_delay_seconds: 45 }
-  mountain = Conditions { summit: weak, stations: [weak, weak, weak] }
-  usual = play(three_stations(), mountain)
-  shuffled = simulate(only: [], () => play(three_stations(), mountain))
+  mountain = Conditions {
+    summit: weak,
+    stations: [weak, Site { ..weak, fails_at: at(700) }, weak, weak],
+  }
+
+  usual = play(with_reserves(), mountain)
+  shuffled = simulate(only: [], () => play(with_reserves(), mountain))
   expect shuffled.news == usual.news and shuffled.totals() == usual.totals()
-  check_promises(three_stations(), shuffled)
+  check_promises(with_reserves(), shuffled)
 }
 
 // The changes in how the first of two stations is judged.
@@ -190,4 +199,39 @@ test "snow on the antenna is noticed, and so is running out of time" {
 test "a station isn't blamed for the summit's sky or silence" {
   expect standings(Site {}, summit: Site { sky_blocked: during(0, 1500) }).is_empty()
   expect standings(Site {}, summit: Site { radio_down: during(0, 2300) }).is_empty()
+}
+
+fn with_hut(site: Site) -> Run {
+  play(with_reserves(), Conditions { stations: [Site {}, site, Site {}, Site {}] })
+}
+
+fn Run.battery_used(self) -> List<Int> { @outcome.stations.map(device => device.seconds_used) }
+
+const window = Span { from: 600, to: 2400 }
+
+test "reserves use no battery on a good day" {
+  expect with_hut(Site {}).battery_used() == [363, 363, 0, 0]
+}
+
+test "a failed station is replaced from a direction that's still needed" {
+  day = with_hut(Site { fails_at: at(700) })
+  expect day.time_of(:woken(3, window)) == 862 and day.time_of(:woken(2, window)) is none
+  expect day.time_of(:stopped(0)) == 902 and day.time_of(:called(:leave)) == 1264
+}
+
+test "a station that's dead from the start costs the climbers nothing" {
+  expect with_hut(Site { fails_at: at(0) }).time_of(:called(:leave)) == 902
+}
+
+test "a reserve goes back to sleep if it was only a radio that failed" {
+  day = with_hut(Site { radio_down: during(100, 400) })
+  expect day.time_of(:woken(3, window)) == 262 and day.time_of(:stopped(3)) == 402
+  expect day.battery_used()[3] == 0
+}
+
+test "whatever befalls one station, the climbers get their data" (troubles: Troubles, which: Bool) {
+  set_time_limit(120s)
+  var sites = List.filled(4, Site {})
+  sites[Int(which)] = site_with(troubles)
+  expect play(with_reserves(), Conditions { stations: sites }).time_of(:called(:leave)) is not none
 }

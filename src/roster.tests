@@ -1,0 +1,45 @@
+fn primary(direction: Direction, standing: Standing = :sound, finish: Second = 900) -> Candidate {
+  Candidate { direction, is_reserve: false, is_on: true, standing, finish }
+}
+
+fn reserve(direction: Direction, finish: Second = 1000, is_on: Bool = false) -> Candidate {
+  Candidate { direction, is_reserve: true, is_on, standing: :sound, finish }
+}
+
+// The places of the stations that should be on, when two directions are needed.
+fn chosen(candidates: [Candidate], done: [Direction] = []) -> List<Int> {
+  roster = choose(candidates, done, 2)
+  List.filled_by(candidates.size, i => i).filter(i => roster.should_be_on[i])
+}
+
+test "reserves sleep while enough directions are covered, even if they'd be quicker" {
+  expect chosen([reserve(:e, finish: 700), primary(:n), primary(:s), primary(:w, :silent)])
+    == [1, 2, 3]
+}
+
+test "the quickest reserve in a new direction is woken, and no other" {
+  expect chosen([
+    primary(:n),
+    primary(:s, :silent),
+    reserve(:n, 950),
+    reserve(:e, 1100),
+    reserve(:s),
+  ]) == [0, 1, 4]
+}
+
+test "when a station comes back, its reserve stays on only if it's ahead" {
+  expect chosen([primary(:n), primary(:s, finish: 1000), reserve(:e, 1000, is_on: true)]) == [0, 1]
+  expect chosen([primary(:n), primary(:s, finish: 1001), reserve(:e, 1000, is_on: true)])
+    == [0, 1, 2]
+}
+
+test "a direction that's done counts, and needs nobody" {
+  expect chosen([primary(:n), reserve(:n), primary(:s), reserve(:e)], done: [:n]) == [2]
+}
+
+test "a reserve that couldn't finish isn't woken" {
+  late = Candidate { ..reserve(:e), standing: :too_late }
+  expect choose([primary(:n), late], [], 2)
+    == Roster { should_be_on: [true, false], is_short: true }
+  expect choose([], [], 1).is_short
+}
