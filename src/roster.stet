@@ -24,7 +24,43 @@ fn Candidate.is_sleeping_reserve(self) -> Bool { @is_reserve and not @is_on }
 // `is_short` says that the chosen stations can't be counted on for enough directions.
 pub data Roster { should_be_on: List<Bool>, is_short: Bool }
 
+// The direction has its minutes, or one of the marked stations there is sound.
+spec fn is_covered(
+  direction: Direction,
+  candidates: [Candidate],
+  done: [Direction],
+  marked: [Bool],
+) -> Bool {
+  done.has(direction) or any i, candidate in candidates {
+    marked.get(i) == true and candidate.standing is :sound and candidate.direction == direction
+  }
+}
+
 pub fn choose(candidates: [Candidate], done: [Direction], needed: Int) -> Roster {
+  claim result.should_be_on.size == candidates.size
+
+  // No battery goes to a direction that has its minutes, and no other main station is stopped.
+  claim every i, candidate in candidates {
+    if done.has(candidate.direction) {
+      not result.should_be_on[i]
+    } else {
+      candidate.is_reserve or result.should_be_on[i]
+    }
+  }
+
+  // Either enough directions are covered, or no sound reserve could add one.
+  claim result.is_short
+    or Direction.all.count(
+      direction => is_covered(direction, candidates, done, result.should_be_on)
+    ) >= needed
+  claim if result.is_short {
+    every candidate in candidates {
+      if candidate.standing is :sound {
+        is_covered(candidate.direction, candidates, done, result.should_be_on)
+      }
+    }
+  }
+
   // Stations that are already in use go first, and then those that would finish soonest.
   ranking = List.filled_by(candidates.size, i => i).sorted_by(i => {
     candidate = candidates[i]
@@ -32,7 +68,14 @@ pub fn choose(candidates: [Candidate], done: [Direction], needed: Int) -> Roster
   })
 
   var covered = Set.of(done), is_counted_on = List.filled(candidates.size, false)
-  for i in ranking {
+  for rank, i in ranking {
+    invariant is_counted_on.size == candidates.size
+    invariant every direction in done { covered.has(direction) }
+    invariant every direction in covered { is_covered(direction, candidates, done, is_counted_on) }
+    invariant covered.size >= needed or every earlier in ranking[..rank] {
+      if candidates[earlier].standing is :sound { covered.has(candidates[earlier].direction) }
+    }
+
     candidate = candidates[i]
     if covered.size < needed and candidate.standing is :sound and covered.add(candidate.direction) {
       is_counted_on[i] = true
@@ -44,6 +87,13 @@ pub fn choose(candidates: [Candidate], done: [Direction], needed: Int) -> Roster
     candidates.size,
     i => not done.has(candidates[i].direction)
       and (is_counted_on[i] or is_worth_running(candidates[i], is_short)),
+  )
+
+  prove every direction in covered { is_covered(direction, candidates, done, should_be_on) }
+  proof pigeonhole(
+    covered.keys(),
+    direction => direction,
+    Direction.all.filter(direction => is_covered(direction, candidates, done, should_be_on)),
   )
   Roster { should_be_on, is_short }
 }

@@ -43,3 +43,27 @@ test "a reserve that couldn't finish isn't woken" {
     == Roster { should_be_on: [true, false], is_short: true }
   expect choose([], [], 1).is_short
 }
+
+type Needed = Int where 1 <= it <= 4
+
+test "no more reserves are woken than there are gaps" (
+  candidates: List<Candidate>,
+  done: Direction?,
+  needed: Needed,
+) {
+  finished: List<Direction> = if done is some(direction) { [direction] } else { [] }
+  var covered = Set.of(finished), woken = List<Candidate>()
+  for i, is_wanted in choose(candidates, finished, needed).should_be_on {
+    candidate = candidates[i]
+    if candidate.is_reserve and not candidate.is_on {
+      if is_wanted { woken.push(candidate) }
+    } else if candidate.standing is :sound {
+      covered.add(candidate.direction)
+    }
+  }
+
+  if covered.size >= needed { expect woken.is_empty() }
+  for candidate in woken.filter(each => each.standing is :sound) {
+    expect covered.add(candidate.direction) and covered.size <= needed
+  }
+}
