@@ -1,7 +1,7 @@
 // Turns what's heard into orders and news, a second at a time. It uses no radio and no clock.
 import ./contact { Contact }
 import ./goal
-import ./messages { Call, Message, Node }
+import ./messages { Call, Message, Order, TeamPoll }
 import ./overlap { Ledger }
 import ./plans { Plan }
 import ./roster { Candidate, Standing }
@@ -20,7 +20,8 @@ pub type Event =
   | station_unconfirmed(station: Int)
 
 pub data Step {
-  to_send: List<(Node, Message)> = [],
+  to_team: TeamPoll? = none,
+  to_stations: List<(Int, Order)> = [],
   events: List<Event> = [],
   is_last: Bool = false,
 }
@@ -37,6 +38,8 @@ pub type Coordinator {
   is_short: Bool = false,
   first_call_at: Second? = none,
 }
+  claim @team.turnaround == @plan.turnaround
+  claim @ledger.min_satellites == @plan.need.satellites
 
 pub fn Coordinator.new(plan: Plan) -> Coordinator {
   Coordinator {
@@ -51,11 +54,35 @@ pub fn Coordinator.new(plan: Plan) -> Coordinator {
 
 // Call this in every second, with the messages that came in it.
 pub fn Coordinator.step(edit self, now: Second, heard: [Message]) -> Step {
+  claim identical(@plan, old @plan)
+  claim if result.to_team is some(poll) {
+    @team.last_call == poll.call
+  } else {
+    @team.last_call == old @team.last_call
+  }
+
+  // The climbers are never told that there's enough when there isn't, or turned around early.
+  claim if result.to_team?.call == :leave { goal.is_success(@plan, @ledger) }
+  claim if result.to_team?.call == :turn_around { now >= @plan.turnaround }
+
+  // While they may still be up there, a call that's due has been sent.
+  claim if not @team.has_left {
+    if now >= @plan.turnaround {
+      @team.last_call == :turn_around
+    } else if goal.is_success(@plan, @ledger) {
+      @team.last_call == :leave
+    }
+  }
+
+  // Nor does the survey end on them before the turnaround has been sent.
+  claim if result.is_last { @team.has_left or @team.last_call == :turn_around }
+
   var step = Step {}
   for message in heard { @hear(now, message, edit step.events) }
-  @call_team(now, edit step)
-  @direct_stations(now, edit step)
-  if @is_over(now) { @close(edit step) }
+  step.to_team = @call_team(now, edit step.events)
+  step.to_stations = @direct_stations(now, edit step.events)
+  step.is_last = @is_over(now)
+  if step.is_last { @list_unconfirmed(edit step.events) }
   step
 }
 
@@ -77,14 +104,15 @@ fn Coordinator.hear(edit self, now: Second, message: Message, edit events: List<
   }
 }
 
-fn Coordinator.call_team(edit self, now: Second, edit step: Step) {
+fn Coordinator.call_team(edit self, now: Second, edit events: List<Event>) -> TeamPoll? {
   previous = @team.last_call
-  poll = @team.poll(now, goal.is_met(@plan, @ledger)) else return
-  step.to_send.push((:summit, :team_poll(poll)))
+  poll = try @team.poll(now, goal.is_met(@plan, @ledger))
   if poll.call is some(call) and call != previous {
-    step.events.push(:called(call))
+    events.push(:called(call))
     if @first_call_at is none { @first_call_at = now }
   }
+
+  poll
 }
 
 fn Coordinator.assess(self, now: Second, index: Int) -> Candidate {
@@ -148,8 +176,14 @@ fn Coordinator.choose_stations(edit self, now: Second, edit events: List<Event>)
   chosen.should_be_on
 }
 
-fn Coordinator.direct_stations(edit self, now: Second, edit step: Step) {
-  should_be_on = @choose_stations(now, edit step.events)
+// Returns the orders that are due, each with its station.
+fn Coordinator.direct_stations(
+  edit self,
+  now: Second,
+  edit events: List<Event>,
+) -> List<(Int, Order)> {
+  var orders = List<(Int, Order)>()
+  should_be_on = @choose_stations(now, edit events)
   for i, is_wanted in should_be_on {
     window: Span? = if is_wanted {
       Span { from: @plan.arrival, to: @plan.turnaround }
@@ -160,11 +194,13 @@ fn Coordinator.direct_stations(edit self, now: Second, edit step: Step) {
     edit contact = @contacts[i]
     if window != contact.window {
       contact.order(now, window)
-      step.events.push(if window is some(span) { :woken(i, span) } else { :stopped(i) })
+      events.push(if window is some(span) { :woken(i, span) } else { :stopped(i) })
     }
 
-    if contact.poll(now) is some(order) { step.to_send.push((:station(i), :order(order))) }
+    if contact.poll(now) is some(order) { orders.push((i, order)) }
   }
+
+  orders
 }
 
 // Climbers who haven't answered are called until after the turnaround, however early there's
@@ -177,11 +213,10 @@ fn Coordinator.is_over(self, now: Second) -> Bool {
   is_team_done and are_stations_done
 }
 
-fn Coordinator.close(self, edit step: Step) {
-  step.is_last = true
-  if not @team.has_left { step.events.push(:team_unconfirmed) }
+fn Coordinator.list_unconfirmed(self, edit events: List<Event>) {
+  if not @team.has_left { events.push(:team_unconfirmed) }
   for i, contact in @contacts {
-    if not contact.is_settled() { step.events.push(:station_unconfirmed(i)) }
+    if not contact.is_settled() { events.push(:station_unconfirmed(i)) }
   }
 }
 

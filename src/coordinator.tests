@@ -25,8 +25,9 @@ fn with_two_stations() -> Coordinator {
 
 test "an order is repeated every 20 seconds" {
   var coordinator = with_two_stations()
-  expect coordinator.step(19, []).to_send.is_empty()
-  expect coordinator.step(20, []).to_send.map(each => each.0) == [:summit, :station(0), :station(1)]
+  expect coordinator.step(19, []) == Step {}
+  step = coordinator.step(20, [])
+  expect step.to_team is not none and step.to_stations.map(each => each.0) == [0, 1]
 }
 
 test "each station stops when it has its minutes, and the last one frees the climbers" {

@@ -47,8 +47,8 @@ pub data Plan {
   turnaround: Second,
   need: Need,
   stations: List<Station>,
-  patience: Int,      // How many seconds a station may be in trouble before it's given up on.
-  collect_time: Int,  // How many seconds to wait for late summaries at the end.
+  patience: Int,       // How many seconds a station may be in trouble before it's given up on.
+  collect_time: Size,  // How many seconds to wait for late summaries at the end.
 }
 
 data PlanFile is Json {

@@ -43,7 +43,11 @@ fn coordinate(edit coordinator: Coordinator, announce: fn(Second, Event)) -> Sec
   loop {
     now = heard.now
     step = coordinator.step(now, heard.messages)
-    for (node, message) in step.to_send { Air.send(:coordinator, node, message) }
+    if step.to_team is some(poll) { Air.send(:coordinator, :summit, :team_poll(poll)) }
+    for (station, order) in step.to_stations {
+      Air.send(:coordinator, :station(station), :order(order))
+    }
+
     for event in step.events { announce(now, event) }
     if step.is_last { return now }
     heard = air.listen(:coordinator, alarm: now + 1) else return now
