@@ -24,10 +24,18 @@ pub data Site is Json {
   fails_at: Time? = none,
 }
 
-// There's a site for each of the plan's stations, in the same order.
-pub data Conditions { summit: Site = Site {}, stations: List<Site> }
+// The climbers really arrive at this time, and know it from `known_at`.
+pub data Climbers is Json { arrival: Time, known_at: Time }
+  where known_at <= arrival, "can't have a known_at that's after the arrival"
 
-data ConditionsFile is Json { summit: Site = Site {}, stations: Map<Text, Site> = Map() }
+// There's a site for each of the plan's stations, in the same order.
+pub data Conditions { summit: Site = Site {}, stations: List<Site>, climbers: Climbers? = none }
+
+data ConditionsFile is Json {
+  summit: Site = Site {},
+  stations: Map<Text, Site> = Map(),
+  climbers: Climbers? = none,
+}
 
 pub fn ideal(plan: Plan) -> Conditions {
   Conditions { stations: List.filled(plan.stations.size, Site {}) }
@@ -42,5 +50,19 @@ pub fn read(source: [u8], plan: Plan) -> Conditions {
     stations[index] = site
   }
 
-  Conditions { summit: file.summit, stations }
+  if file.climbers is some(climbers) and climbers.arrival.seconds() < plan.start {
+    fail Invalid { message: "the climbers arrive before the plan's start" }
+  }
+
+  Conditions { summit: file.summit, stations, climbers: file.climbers }
+}
+
+pub fn Conditions.arrival(self, plan: Plan) -> Second {
+  @climbers?.arrival.seconds() else plan.arrival
+}
+
+// When the climbers would say that they arrive, if they were asked now.
+pub fn Conditions.expected_arrival(self, plan: Plan, now: Second) -> Second {
+  is_known = @climbers is some(climbers) and now >= climbers.known_at.seconds()
+  if is_known { @arrival(plan) } else { plan.arrival }
 }

@@ -19,3 +19,12 @@ test "mistakes are refused" {
     `{"summit": {"radio_down": [{"from": "2027-01-02T00:00:00Z", "to": "2027-01-01T00:00:00Z"}]}}`
   ) fails Invalid { .. }
 }
+
+test "the climbers' times have to make sense" {
+  expect read_for_two(
+    `{"climbers": {"arrival": "2027-01-01T00:00:00Z", "known_at": "2027-01-02T00:00:00Z"}}`
+  ) fails Invalid { .. }
+  expect read_for_two(
+    `{"climbers": {"arrival": "1969-01-01T00:00:00Z", "known_at": "1969-01-01T00:00:00Z"}}`
+  ) fails Invalid { message: "the climbers arrive before the plan's start" }
+}

@@ -14,6 +14,7 @@ pub type Event =
   | stopped(station: Int)
   | reassessed(station: Int, Standing)
   | short_of_stations
+  | arrival_changed(Second)
   | called(Call)
   | team_left
   | team_unconfirmed
@@ -45,7 +46,7 @@ pub fn Coordinator.new(plan: Plan) -> Coordinator {
   Coordinator {
     plan,
     ledger: Ledger(plan.stations.size, plan.need.satellites),
-    team: Team(plan.start, plan.turnaround),
+    team: Team(plan.start, plan.arrival, plan.turnaround),
     contacts: plan.stations.map(station => Contact(station, plan.start)),
     skies: List.filled(plan.stations.size, Sky { judged_through: plan.start }),
     standings: List.filled(plan.stations.size, Standing.sound),
@@ -98,7 +99,9 @@ fn Coordinator.hear(edit self, now: Second, message: Message, edit events: List<
     :team_reply(reply) => {
       for observation in reply.summary.observations { @ledger.add_summit(observation) }
       if reply.has_heard_call and not @team.has_left { events.push(:team_left) }
+      expected = @team.arrival
       @team.hear(reply)
+      if @team.arrival != expected { events.push(:arrival_changed(@team.arrival)) }
     }
     :order(_) | :team_poll(_) => panic("only the coordinator sends these")
   }
@@ -118,7 +121,7 @@ fn Coordinator.call_team(edit self, now: Second, edit events: List<Event>) -> Te
 fn Coordinator.assess(self, now: Second, index: Int) -> Candidate {
   contact = @contacts[index]
   missing = @plan.need.seconds() - @ledger.usable_seconds(index)
-  forecast = contact.forecast(now, @plan.arrival, @team.received_through, missing)
+  forecast = contact.forecast(now, @team.arrival, @team.received_through, missing)
   standing: Standing = if contact.is_silent(now, @plan.patience) {
     :silent
   } else if forecast.finish > @plan.turnaround {
@@ -185,12 +188,7 @@ fn Coordinator.direct_stations(
   var orders = List<(Int, Order)>()
   should_be_on = @choose_stations(now, edit events)
   for i, is_wanted in should_be_on {
-    window: Span? = if is_wanted {
-      Span { from: @plan.arrival, to: @plan.turnaround }
-    } else {
-      none
-    }
-
+    window = if is_wanted { spans.between(@team.arrival, @plan.turnaround) } else { none }
     edit contact = @contacts[i]
     if window != contact.window {
       contact.order(now, window)

@@ -11,7 +11,7 @@ fn from_station(station: Int, order_number: Int, to: Second) -> Message {
 }
 
 fn from_team(to: Second, has_heard_call: Bool = false) -> Message {
-  :team_reply(TeamReply { has_heard_call, summary: recorded(to) })
+  :team_reply(TeamReply { arrival: 600, has_heard_call, summary: recorded(to) })
 }
 
 const window = Span { from: 600, to: 2400 }

@@ -21,7 +21,7 @@ pub data StationReply { station: Int, order_number: Int, summary: Summary }
 pub type Call = leave | turn_around
 
 pub data TeamPoll { call: Call?, received_through: Second }
-pub data TeamReply { has_heard_call: Bool, summary: Summary }
+pub data TeamReply { arrival: Second, has_heard_call: Bool, summary: Summary }
 
 // How many seconds the coordinator waits before it asks again.
 pub const poll_interval = 20

@@ -23,6 +23,11 @@ expect timestamp(86_400 + 3_723) == "1970-01-02T01:02:03Z"
 // The seconds from `from` up to, but not including, `to`.
 pub data Span { from: Second, to: Second } where from < to
 
+// This is none if there are no such seconds.
+pub fn between(from: Second, to: Second) -> Span? {
+  if from < to { Span { from, to } } else { none }
+}
+
 pub fn Span.has(self, second: Second) -> Bool { @from <= second < @to }
 
 pub fn Span.seconds(self) -> Int { @to - @from }

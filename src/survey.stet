@@ -8,7 +8,7 @@ import ./messages { StationReply, TeamReply }
 import ./overlap { Ledger }
 import ./plans { Plan }
 import ./receiver { Receiver }
-import ./spans { Second, Span }
+import ./spans { Second }
 
 // The ledger has what the coordinator heard, and the receivers have what really happened.
 pub data Outcome { ledger: Ledger, summit: Receiver, stations: List<Receiver> }
@@ -80,7 +80,10 @@ fn play_station(plan: Plan, mountain: Conditions, index: Int) -> Receiver {
 // watch, so they stop recording at the turnaround even if no call gets through.
 fn play_climbers(plan: Plan, mountain: Conditions) -> Receiver {
   var device = receiver.at_summit(mountain.summit, plan.start), has_heard_call = false
-  device.record(Span { from: plan.arrival, to: plan.turnaround })
+  if spans.between(mountain.arrival(plan), plan.turnaround) is some(window) {
+    device.record(window)
+  }
+
   while air.listen(:summit) is some(heard) {
     device.run_until(heard.now)
     for message in heard.messages {
@@ -92,10 +95,9 @@ fn play_climbers(plan: Plan, mountain: Conditions) -> Receiver {
       }
     }
 
-    Air.send(:summit, :coordinator, :team_reply(TeamReply {
-      has_heard_call,
-      summary: device.summary(),
-    }))
+    arrival = mountain.expected_arrival(plan, heard.now)
+    reply = TeamReply { arrival, has_heard_call, summary: device.summary() }
+    Air.send(:summit, :coordinator, :team_reply(reply))
   }
 
   device

@@ -1,6 +1,7 @@
-import ./conditions { Period, Site }
+import ./conditions { Climbers, Period, Site }
 import ./roster
 import ./samples { plan_for, station }
+import ./spans { Span }
 
 data Run { outcome: Outcome, news: List<(Second, Event)> }
 
@@ -150,10 +151,18 @@ fn with_reserves() -> Plan {
 test "whatever the mountain does, the promises hold" (
   summit: Troubles,
   sites: [Troubles; 4],
+  arrival: (When, When)?,
   seed: u8,
 ) {
   set_time_limit(120s)
-  mountain = Conditions { summit: site_with(summit), stations: sites.map(each => site_with(each)) }
+  climbers =
+    arrival.map(((a, b)) => Climbers { arrival: at(max(a, b) * 60), known_at: at(min(a, b) * 60) })
+  mountain = Conditions {
+    summit: site_with(summit),
+    stations: sites.map(each => site_with(each)),
+    climbers,
+  }
+
   check_promises(with_reserves(), play(with_reserves(), mountain, seed))
 }
 
@@ -234,4 +243,27 @@ test "whatever befalls one station, the climbers get their data" (troubles: Trou
   var sites = List.filled(4, Site {})
   sites[Int(which)] = site_with(troubles)
   expect play(with_reserves(), Conditions { stations: sites }).time_of(:called(:leave)) is not none
+}
+
+fn arriving(arrival: Second, known_at: Second) -> Run {
+  climbers = Climbers { arrival: at(arrival), known_at: at(known_at) }
+  play(with_reserves(), Conditions { stations: List.filled(4, Site {}), climbers })
+}
+
+test "with warning, the stations are ready for early or late climbers and waste nothing" {
+  arrival = each(300, 1500)
+  day = arriving(arrival, known_at: 100)
+
+  // The new order goes out at 102 s, so later polls come 2 s past the minute.
+  expect day.time_of(:called(:leave)) == arrival + 304 and day.battery_used() == [365, 365, 0, 0]
+}
+
+test "stations that are already on sleep through a delay" {
+  expect arriving(1500, known_at: 700).battery_used() == [163 + 365, 163 + 365, 0, 0]
+}
+
+test "climbers who won't make it are turned around on time, and no station runs" {
+  day = arriving(2400, known_at: 100)
+  expect day.time_of(:called(:turn_around)) == 2400 and day.battery_used() == [0, 0, 0, 0]
+  expect day.time_of(:short_of_stations) == 102
 }

@@ -7,16 +7,22 @@ pub type Team {
   pub readonly last_call: Call? = none,
   pub readonly has_left: Bool = false,  // They've confirmed a call, and sent their last summary.
   pub readonly received_through: Second,
+  pub readonly arrival: Second,  // As they last expected it.
+  latest_reply: Second,
   next_poll: Second,
 }
 
-pub fn Team.new(start: Second, turnaround: Second) -> Team {
-  Team { turnaround, received_through: start, next_poll: start }
+pub fn Team.new(start: Second, arrival: Second, turnaround: Second) -> Team {
+  Team { turnaround, received_through: start, arrival, latest_reply: start, next_poll: start }
 }
 
 pub fn Team.hear(edit self, reply: TeamReply) {
   @received_through = max(@received_through, reply.summary.through)
   if reply.has_heard_call { @has_left = true }
+  if reply.summary.sent_at > @latest_reply {
+    @latest_reply = reply.summary.sent_at
+    @arrival = reply.arrival
+  }
 }
 
 // Returns the message that's due now, if any. A new call never waits for the next regular poll.

@@ -2,7 +2,7 @@ import ./receiver { Summary }
 
 // The calls that go out in the first 100 s, to a team that never answers and has to turn at 65 s.
 fn calls(enough_at: Second) -> List<(Second, Call)> {
-  var team = Team(0, turnaround: 65), sent = List<(Second, Call)>()
+  var team = Team(0, arrival: 0, turnaround: 65), sent = List<(Second, Call)>()
   for now in 0..100 {
     if team.poll(now, now >= enough_at)?.call is some(call) { sent.push((now, call)) }
   }
@@ -22,12 +22,22 @@ test "a call to leave goes out at once, and gives way to the turnaround if it is
 test "the turnaround wins a tie" { expect calls(enough_at: 65) == calls(enough_at: 999) }
 
 test "a team that has left isn't called again, even if an older reply comes later" {
-  var team = Team(0, turnaround: 65)
+  var team = Team(0, arrival: 0, turnaround: 65)
   expect team.poll(10, has_enough: true)?.call == :leave
   for (has_heard_call, through) in [(true, 11), (false, 5)] {
     summary = Summary { sent_at: through, observations: [], through, battery_left: 0 }
-    team.hear(TeamReply { has_heard_call, summary })
+    team.hear(TeamReply { arrival: 0, has_heard_call, summary })
   }
 
   expect team.poll(65, has_enough: true) is none and team.received_through == 11
+}
+
+test "an overtaken reply doesn't bring back an old arrival time" {
+  var team = Team(0, arrival: 30, turnaround: 65)
+  for (sent_at, arrival) in [(20, 50), (10, 30)] {
+    summary = Summary { sent_at, observations: [], through: 0, battery_left: 0 }
+    team.hear(TeamReply { arrival, has_heard_call: false, summary })
+  }
+
+  expect team.arrival == 50
 }
