@@ -8,6 +8,8 @@ import ./roster { Candidate, Standing }
 import ./spans { Second, Span }
 import ./team { Team }
 
+const progress_interval = 300
+
 // News for the surveyors. Stations go by their places in the plan.
 pub type Event =
   | woken(station: Int, window: Span)
@@ -15,6 +17,7 @@ pub type Event =
   | reassessed(station: Int, Standing)
   | short_of_stations
   | arrival_changed(Second)
+  | progress(summit_through: Second, usable_seconds: List<(Int, Int)>)
   | called(Call)
   | team_left
   | team_unconfirmed
@@ -82,6 +85,7 @@ pub fn Coordinator.step(edit self, now: Second, heard: [Message]) -> Step {
   for message in heard { @hear(now, message, edit step.events) }
   step.to_team = @call_team(now, edit step.events)
   step.to_stations = @direct_stations(now, edit step.events)
+  if @progress(now) is some(event) { step.events.push(event) }
   step.is_last = @is_over(now)
   if step.is_last { @list_unconfirmed(edit step.events) }
   step
@@ -199,6 +203,19 @@ fn Coordinator.direct_stations(
   }
 
   orders
+}
+
+// While the climbers wait on top, the totals of the stations that are on or have anything.
+fn Coordinator.progress(self, now: Second) -> Event? {
+  waited = now - @team.arrival
+  if @first_call_at is not none or waited <= 0 or waited % progress_interval != 0 { return none }
+  var totals = List<(Int, Int)>()
+  for i, contact in @contacts {
+    total = @ledger.usable_seconds(i)
+    if total > 0 or contact.window is not none { totals.push((i, total)) }
+  }
+
+  :progress(@team.received_through, totals)
 }
 
 // Climbers who haven't answered are called until after the turnaround, however early there's

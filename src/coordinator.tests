@@ -61,3 +61,9 @@ test "the wait for those who never answer has an end" {
   expect last.is_last
   expect last.events == [:team_unconfirmed, :station_unconfirmed(0), :station_unconfirmed(1)]
 }
+
+test "progress is given every five minutes from the arrival" {
+  var coordinator = with_two_stations()
+  _ = coordinator.step(899, [from_team(840), from_station(0, 1, 780), from_station(1, 1, 899)])
+  expect coordinator.step(900, []).events == [:progress(840, [(0, 180), (1, 240)])]
+}

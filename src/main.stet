@@ -1,6 +1,7 @@
 import cli
 import io
 import queue
+import sockets
 import system
 import tasks
 import ./air
@@ -38,18 +39,18 @@ fn survey_aloud(plan: Plan, mountain: Conditions, options: Options) -> survey.Ou
     lines => tasks.all(
       () => {
         finished = survey.run(plan, mountain, options.seed, options.speed, (now, event) => {
-          if not queue.try_put(lines, report.news(plan, now, event)) {
-            panic("the queue has no limit")
-          }
+          is_queued = queue.try_put(lines, report.news(plan, now, event))
+          if not is_queued { panic("the queue has no limit") }
         })
 
         queue.close(lines)
         finished
       },
-      () => {
+      // A signal ends the survey, and this goes on until the last of the news is out.
+      () => tasks.uncanceled(forever, () => {
         print(report.heading(plan))
         while queue.pop(lines) is :ok(line) { print(line) }
-      },
+      }),
     )
   )
 
@@ -65,20 +66,25 @@ fn run(options: Options) -> u8 {
   }
 
   outcome = survey_aloud(plan, mountain, options)
-  print(report.results(plan, outcome.ledger) + report.batteries(plan, outcome.stations))
+  remark = if tasks.is_canceled() { "\nInterrupted. This is what had been gathered.\n" } else { "" }
+  ending = report.results(plan, outcome.ledger) + report.batteries(plan, outcome.stations)
+  as_cleanup(() => print(remark + ending))
   if goal.is_met(plan, outcome.ledger) { 0 } else { 1 }
 }
 
-fn report_error(exit_code: u8, message: Str) -> u8 {
-  io.report(exit_code, "summit: {system.unquoted_line(message)}")
+fn report_failure(failure: Failure) -> u8 {
+  match failure {
+    :bad_input(message) => io.report(2, "summit: {system.unquoted_line(message)}")
+    :lost_output(message) => io.report(3, "summit: {system.unquoted_line(message)}")
+  }
 }
 
 fn main() -> u8 {
   options = cli.read<Options>("summit") catch e { return cli.report(e) }
-  run(options) catch failure {
-    match failure {
-      :bad_input(message) => report_error(2, message)
-      :lost_output(message) => report_error(3, message)
-    }
-  }
+  (exit_code, received) = sockets.until_signal([:int, :term, :hup], 5s, () => {
+    run(options) catch failure { report_failure(failure) }
+  })
+
+  if received is some(signal) { Signals.exit_with_signal(signal) }
+  exit_code
 }

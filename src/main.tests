@@ -1,5 +1,5 @@
 // These tests run the real main on a simulated machine.
-import server/scenarios { CommandResult, run_command, write_file }
+import server/scenarios { CommandResult, run_command, start_command, wait, write_file }
 import ./samples { plan_json }
 
 fn with_tool(scene: fn()) {
@@ -39,5 +39,25 @@ test "bad input ends with 2" with scenarios {
       == CommandResult { exit_code: 2, stderr: "summit: day: the plan has no station named Col\n" }
     expect run_command("plan --speed 0").exit_code == 2
     expect run_command("").exit_code == 2
+  })
+}
+
+test "an interrupted survey still lists what it has" with scenarios {
+  with_tool(() => {
+    process = start_command("plan --speed 60")
+    wait(40500ms)
+    expect process.stdout().contains("06:10:00  Glacier 9m00s")
+    process.signal(:int)
+    expect process.wait_for_exit(1s) == 130
+    expect process.stdout().contains("Interrupted.")
+    expect process.stdout().contains("Summit + Glacier (N): 10m00s")
+  })
+}
+
+test "output that can't be written ends the survey with 3" with scenarios {
+  with_tool(() => {
+    process = start_command("plan")
+    process.close_output()
+    expect process.wait_for_exit(1m) == 3
   })
 }

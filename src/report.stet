@@ -35,6 +35,10 @@ pub fn news(plan: Plan, now: Second, event: Event) -> Text {
     :called(:leave) => "TO THE CLIMBERS: enough is safely recorded. You can leave."
     :called(:turn_around) => "TO THE CLIMBERS: it's turnaround time. Come down now."
     :arrival_changed(arrival) => "Climbers: their arrival is now {timestamp(arrival)}"
+    :progress(summit_through, totals) => {
+      parts = totals.map(((i, total)) => "{plan.stations[i].name} {length(total)}")
+      (parts + ["summit reported to {clock_time(summit_through)}"]).join(", ")
+    }
     :team_left => "Climbers: confirmed, and on their way down"
     :team_unconfirmed => "WARNING: the climbers never confirmed the call"
   }
