@@ -20,7 +20,30 @@ expect_text() {
 }
 
 expect_exit 0 "$PROGRAM" "$examples/plan.json" --speed 100000
-expect_text out 'Success: 3 directions'
+expect_text out 'Success: 3 directions (N, E, SW)'
+
+# A seed gives the same survey at any speed.
+for speed in 5000 100000000; do
+  expect_exit 0 "$PROGRAM" "$examples/plan.json" "$examples/storm.json" --speed $speed
+  diff "$examples/storm.out" out
+done
+
+echo '{"summit": {"loss_percent": 100}}' > deaf.json
+expect_exit 1 "$PROGRAM" "$examples/plan.json" deaf.json --speed 100000
+expect_text out "07:15:00  TO THE CLIMBERS: it's turnaround time."
+expect_text out 'WARNING: the climbers never confirmed'
+
+# News is printed as it happens, and a signal still gets the results.
+"$PROGRAM" "$examples/plan.json" --speed 1 > live &
+survey=$!
+for _ in $(seq 300); do
+  if grep -q 'High Pass' live; then break; fi
+  sleep 0.1
+done
+kill -TERM $survey
+expect_exit 143 wait $survey
+expect_text live 'Interrupted.'
+expect_text live 'Not enough: 0 directions'
 
 expect_exit 2 "$PROGRAM" missing
 expect_text err 'no such file or folder'
