@@ -13,3 +13,17 @@
 5. When a station fails and too few directions are left, a reserve that can help is woken.
 6. No battery is spent on a direction that already has its minutes, or on a reserve that isn't needed.
 7. Every span that we're told to process really is on both receivers' cards.
+
+## Other rules
+- A plan is refused if it couldn't work on a perfect day: its minutes don't fit before the turnaround, too few directions have the battery, or a main station can't be warm by the arrival.
+- A span includes its first time and not its last. Only pairs with the summit are listed. Those that fall short are listed apart, and those with nothing are left out.
+- If two reports of one receiver differ about a second, it recorded the satellites of both.
+- A receiver saves on each minute and when it's told to stop. A failure loses what came since. Warming up uses the battery, and the radio doesn't.
+- The coordinator asks the climbers, and each station that isn't known to be asleep, for a summary every 20 seconds. Each request repeats the current call or order.
+- Every main station runs until its direction has its minutes or the climbers are called, even if it's in trouble.
+- A station isn't counted on if it's silent for `patience_minutes`, wasted over half of the last `patience_minutes` while the summit had enough satellites, or can't finish on its battery or by the turnaround. Seconds that haven't been reported yet are taken to be good.
+- A reserve is woken only if too few directions can be counted on, and only if it could finish. The one that would finish first is chosen. It goes back to sleep when enough others are level with it or ahead.
+- A reserve that goes silent is left on, since it may be only its radio. One in other trouble runs only while there are too few directions.
+- The turnaround message is also sent if "you can leave" hasn't been confirmed by then, and it wins a tie. All receivers stop by themselves at the turnaround.
+- After the first call, stations have `collect_minutes` to send the rest. Climbers who don't answer are called until `collect_minutes` after the turnaround. Summaries that come in that time count, so a survey that was turned around can still succeed.
+- If the summit's receiver fails, the climbers still answer, and are turned around at the usual time.
