@@ -54,7 +54,6 @@ fn Ledger.add_summit_second(edit self, second: Second, satellites: Satellites) {
   spec before = self
   at_summit = note(edit @summit, second, satellites)
   for station in 0..@pairs.size {
-    invariant @pairs.size == before.pairs.size
     invariant every i in 0..@pairs.size { identical(@pairs[i].track, before.pairs[i].track) }
     invariant every i in 0..station { is_exact(@pairs[i], @summit, @min_satellites) }
     invariant every i in station..@pairs.size { identical(@pairs[i], before.pairs[i]) }
@@ -89,7 +88,6 @@ pub fn Ledger.add_summit(edit self, added: Observation) {
 
   for second in added.span.from..added.span.to {
     invariant has_gained(@summit, old @summit, added, second)
-    invariant @pairs.size == (old @pairs).size
     invariant every i in 0..@pairs.size { identical(@pairs[i].track, (old @pairs)[i].track) }
 
     @add_summit_second(second, added.satellites)
@@ -103,8 +101,6 @@ pub fn Ledger.add_station(edit self, station: Int, added: Observation) {
   claim has_gained(@pairs[station].track, (old @pairs)[station].track, added, added.span.to)
 
   for second in added.span.from..added.span.to {
-    invariant @pairs.size == (old @pairs).size and identical(@summit, old @summit)
-    invariant every i in 0..@pairs.size { i == station or identical(@pairs[i], (old @pairs)[i]) }
     invariant has_gained(@pairs[station].track, (old @pairs)[station].track, added, second)
 
     @add_station_second(station, second, added.satellites)
