@@ -56,6 +56,10 @@ pub fn Coordinator.new(plan: Plan) -> Coordinator {
   }
 }
 
+spec fn confirms_call(message: Message) -> Bool {
+  message is :team_reply(reply) and reply.has_heard_call
+}
+
 // Call this in every second, with the messages that came in it.
 pub fn Coordinator.step(edit self, now: Second, heard: [Message]) -> Step {
   claim identical(@plan, old @plan)
@@ -80,6 +84,9 @@ pub fn Coordinator.step(edit self, now: Second, heard: [Message]) -> Step {
 
   // Nor does the survey end on them before the turnaround has been sent.
   claim if result.is_last { @team.has_left or @team.last_call == :turn_around }
+
+  // They're taken to have left only on their own word.
+  claim @team.has_left == (old @team.has_left or heard.any(message => confirms_call(message)))
 
   var step = Step {}
   for message in heard { @hear(now, message, edit step.events) }

@@ -35,6 +35,7 @@ proof fn more_never_shares_less(known: Satellites, more: Satellites, other: Sate
 
 pub fn Ledger.new(stations: Size, min_satellites: Int) -> Ledger {
   require min_satellites >= 1
+  claim result.summit.is_empty() and every pair in result.pairs { pair.track.is_empty() }
 
   Ledger { min_satellites, summit: Map(), pairs: List.filled(stations, Pair {}) }
 }
@@ -113,7 +114,14 @@ pub spec fn Ledger.seconds_of(self, station: Int) -> Int {
 
 pub fn Ledger.usable_seconds(self, station: Int) -> Int { @pairs[station].usable.size }
 
-pub fn Ledger.usable_spans(self, station: Int) -> List<Span> { spans.of(@pairs[station].usable) }
+pub fn Ledger.usable_spans(self, station: Int) -> List<Span> {
+  require 0 <= station < @pairs.size
+  claim every second: Int {
+    spans.cover(result, second) == @pairs[station].usable.has(second)
+  }
+
+  spans.of(@pairs[station].usable)
+}
 
 // How many of these seconds the station recorded in vain, though the summit had enough satellites.
 pub fn Ledger.wasted_seconds(self, station: Int, span: Span) -> Int {

@@ -210,6 +210,13 @@ test "a station isn't blamed for the summit's sky or silence" {
   expect standings(Site {}, summit: Site { radio_down: during(0, 2300) }).is_empty()
 }
 
+// Ten seconds are few enough for many orders to be tried.
+test "tasks that all act in the same seconds can run in any order" {
+  plan = Plan { ..two_stations(), start: 598, turnaround: 603, collect_time: 5 }
+  mountain = Conditions { stations: [Site {}, Site { max_delay_seconds: 2 }] }
+  expect simulate(only: [], () => play(plan, mountain)).news == play(plan, mountain).news
+}
+
 fn with_hut(site: Site) -> Run {
   play(with_reserves(), Conditions { stations: [Site {}, site, Site {}, Site {}] })
 }
