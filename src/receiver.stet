@@ -22,7 +22,8 @@ pub type Receiver {
   warmup: Int,
   battery_left: Int,
   now: Second,
-  window: Span? = none,  // When to record. It switches itself on early enough to be warm by then.
+  // When to record. It switches itself on early enough to be warm by then.
+  pub readonly window: Span? = none,
   seconds_on: Int = 0,
   pub readonly seconds_used: Int = 0,
   unsaved: List<Observation> = [],

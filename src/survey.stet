@@ -4,7 +4,7 @@ import tasks
 import ./air { Air, Airwaves, Speed }
 import ./conditions { Conditions }
 import ./coordinator { Coordinator, Event }
-import ./messages { StationReply, TeamReply }
+import ./messages { Order, StationReply, TeamReply }
 import ./overlap { Ledger }
 import ./plans { Plan }
 import ./receiver { Receiver }
@@ -63,10 +63,7 @@ fn play_station(plan: Plan, mountain: Conditions, index: Int) -> Receiver {
 
     for message in heard.messages {
       :order(order) = message else panic("a station is only sent orders")
-      device.mark_delivered(order.received_through)
-      if order.number <= order_number { continue }  // It's a repeat, or it was overtaken.
-      order_number = order.number
-      if order.window is some(window) { device.record(window) } else { device.stop() }
+      obey(order, edit device, edit order_number)
     }
 
     reply = StationReply { station: index, order_number, summary: device.summary() }
@@ -74,6 +71,19 @@ fn play_station(plan: Plan, mountain: Conditions, index: Int) -> Receiver {
   }
 
   device
+}
+
+// `order_number` is that of the order which the station is following.
+fn obey(order: Order, edit device: Receiver, edit order_number: Int) {
+  // The newest order stands, whichever comes last.
+  claim order_number == max(old order_number, order.number)
+  claim device.window
+    == if order.number > old order_number { order.window } else { old device.window }
+
+  device.mark_delivered(order.received_through)
+  if order.number <= order_number { return }  // It's a repeat, or it was overtaken.
+  order_number = order.number
+  if order.window is some(window) { device.record(window) } else { device.stop() }
 }
 
 // The climbers have their own radio, so they answer even if their receiver fails. They also have a

@@ -274,3 +274,48 @@ test "climbers who won't make it are turned around on time, and no station runs"
   expect day.time_of(:called(:turn_around)) == 2400 and day.battery_used() == [0, 0, 0, 0]
   expect day.time_of(:short_of_stations) == 102
 }
+
+// What a station did in 1,200 s, and the order that each of its replies said it was following.
+data Obedience { seconds_used: Int, following: List<Int> }
+
+// Sends a station these orders, each as its number and its window, ten seconds apart.
+fn obedience(orders: [(Int, Span?)]) -> Obedience {
+  plan = two_stations()
+  mountain = Conditions { stations: [Site {}] }
+  with Air = Airwaves(mountain, 1, plan.start) {
+    var (following, device, _, _) = tasks.race(
+      () => send_orders(orders),
+      () => play_station(plan, mountain, 0),
+      () => play_climbers(plan, mountain),
+      () => air.keep_time(plan.start, 1_000_000),
+    )
+
+    device.run_until(1200)
+    Obedience { seconds_used: device.seconds_used, following }
+  }
+}
+
+fn send_orders(orders: [(Int, Span?)]) -> List<Int> {
+  var following = List<Int>()
+  for i, (number, ordered) in orders {
+    Air.send(
+      :coordinator,
+      :station(0),
+      :order(Order { number, window: ordered, received_through: 0 }),
+    )
+    while air.listen(:coordinator, alarm: 10 * (i + 1))?.messages is some([:station_reply(reply)]) {
+      following.push(reply.order_number)
+    }
+  }
+
+  following
+}
+
+test "an overtaken order doesn't wake a station that has been stopped" {
+  expect obedience([(2, none), (1, window)]) == Obedience { seconds_used: 0, following: [2, 2] }
+}
+
+test "an overtaken order doesn't stop a station that has been woken again" {
+  expect obedience([(1, window), (3, window), (2, none), (3, window)])
+    == Obedience { seconds_used: 60 + 600, following: [1, 3, 3, 3] }
+}
