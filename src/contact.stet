@@ -44,6 +44,15 @@ fn Contact.power_time(self, now: Second, arrival: Second) -> Second {
 }
 
 pub fn Contact.hear(edit self, now: Second, reply: StationReply) {
+  // A reply that was overtaken takes nothing back.
+  claim @confirmed_number == max(old @confirmed_number, reply.order_number)
+  claim @received_through == max(old @received_through, reply.summary.through)
+  claim if reply.summary.sent_at <= old @battery_read_at {
+    @battery_left == old @battery_left and @battery_read_at == old @battery_read_at
+  } else if old @battery_left > 0 {
+    @battery_left == reply.summary.battery_left and @battery_read_at == reply.summary.sent_at
+  }
+
   @quiet_since = now
   @confirmed_number = max(@confirmed_number, reply.order_number)
   @received_through = max(@received_through, reply.summary.through)
