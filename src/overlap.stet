@@ -120,6 +120,10 @@ pub fn Ledger.usable_spans(self, station: Int) -> List<Span> {
     spans.cover(result, second) == @pairs[station].usable.has(second)
   }
 
+  // No second is listed twice, and the spans add up to the pair's total.
+  claim spans.are_apart(result)
+  claim result.sum(span => span.to - span.from) == @seconds_of(station)
+
   spans.of(@pairs[station].usable)
 }
 

@@ -34,14 +34,28 @@ pub fn Span.seconds(self) -> Int { @to - @from }
 
 pub spec fn cover(spans: [Span], second: Int) -> Bool { spans.any(span => span.has(second)) }
 
+// They're in order of time, with a gap between any two.
+pub spec fn are_apart(spans: [Span]) -> Bool {
+  every later in 0..spans.size {
+    every earlier in 0..later { spans[earlier].to < spans[later].from }
+  }
+}
+
 // Joins seconds into the fewest spans that hold them, in order of time.
 pub fn of(seconds: Set<Second>) -> List<Span> {
   claim every second: Int { cover(result, second) == seconds.has(second) }
+  claim are_apart(result)
+
+  // No second is listed twice, so the lengths add up to the number of seconds.
+  claim result.sum(span => span.to - span.from) == seconds.size
 
   sorted = seconds.keys().sorted()
   var spans = List<Span>()
   for done, second in sorted {
     invariant every other: Int { cover(spans, other) == sorted[..done].has(other) }
+    invariant are_apart(spans)
+    invariant if spans.last() is some(last) { done > 0 and last.to == sorted[done - 1] + 1 }
+    invariant spans.sum(span => span.to - span.from) == done
 
     var from = second
     if spans.last() is some(last) and last.to == second {
