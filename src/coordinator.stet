@@ -1,8 +1,8 @@
 // Turns what's heard into orders and news, a second at a time. It uses no radio and no clock.
 import ./contact { Contact }
 import ./goal
-import ./messages { Call, Message, Order, TeamPoll }
-import ./overlap { Ledger }
+import ./messages { Call, Message, Node, Order, TeamPoll }
+import ./overlap { Ledger, Satellites, observed }
 import ./plans { Plan }
 import ./roster { Candidate, Standing }
 import ./spans { Second, Span }
@@ -44,8 +44,14 @@ pub type Coordinator {
 }
   claim @team.turnaround == @plan.turnaround
   claim @ledger.min_satellites == @plan.need.satellites
+  claim @ledger.station_count() == @plan.stations.size
 
 pub fn Coordinator.new(plan: Plan) -> Coordinator {
+  claim identical(result.plan, plan)
+  claim every node: Node {
+    every second: Int { entered(result.ledger, node, second) == 0 }
+  }
+
   Coordinator {
     plan,
     ledger: Ledger(plan.stations.size, plan.need.satellites),
@@ -60,9 +66,47 @@ spec fn confirms_call(message: Message) -> Bool {
   message is :team_reply(reply) and reply.has_heard_call
 }
 
+// The satellites that the ledger has for this receiver in this second.
+spec fn entered(ledger: Ledger, node: Node, second: Int) -> Satellites {
+  match node {
+    :summit => ledger.at_summit(second)
+    :station(i) => ledger.at_station(i, second)
+    :coordinator => 0
+  }
+}
+
+// The satellites that this receiver's own replies have for this second.
+spec fn reported(heard: [Message], node: Node, second: Int) -> Satellites {
+  last = heard.last() else return 0
+  reported(heard[..heard.size - 1], node, second) | reported_in(last, node, second)
+}
+
+spec fn reported_in(message: Message, node: Node, second: Int) -> Satellites {
+  match message {
+    :team_reply(reply) if node is :summit => observed(reply.summary.observations, second)
+    :station_reply(reply) if node == :station(reply.station) =>
+      observed(reply.summary.observations, second)
+    else => 0
+  }
+}
+
+// Each receiver's entries have gained all that it reported, and nothing else.
+spec fn has_entered(after: Ledger, before: Ledger, heard: [Message]) -> Bool {
+  every node: Node {
+    every second: Int {
+      entered(after, node, second)
+        == (entered(before, node, second) | reported(heard, node, second))
+    }
+  }
+}
+
 // Call this in every second, with the messages that came in it.
 pub fn Coordinator.step(edit self, now: Second, heard: [Message]) -> Step {
   claim identical(@plan, old @plan)
+
+  // No summary is dropped, made up, or entered for the wrong receiver.
+  claim has_entered(@ledger, old @ledger, heard)
+
   claim if result.to_team is some(poll) {
     @team.last_call == poll.call
   } else {
@@ -89,7 +133,7 @@ pub fn Coordinator.step(edit self, now: Second, heard: [Message]) -> Step {
   claim @team.has_left == (old @team.has_left or heard.any(message => confirms_call(message)))
 
   var step = Step {}
-  for message in heard { @hear(now, message, edit step.events) }
+  @hear_all(now, heard, edit step.events)
   step.to_team = @call_team(now, edit step.events)
   step.to_stations = @direct_stations(now, edit step.events)
   if @progress(now) is some(event) { step.events.push(event) }
@@ -98,17 +142,33 @@ pub fn Coordinator.step(edit self, now: Second, heard: [Message]) -> Step {
   step
 }
 
+fn Coordinator.hear_all(edit self, now: Second, heard: [Message], edit events: List<Event>) {
+  claim has_entered(@ledger, old @ledger, heard)
+  claim @team.last_call == old @team.last_call
+  claim @team.has_left == (old @team.has_left or heard.any(message => confirms_call(message)))
+
+  for done, message in heard {
+    invariant has_entered(@ledger, old @ledger, heard[..done])
+
+    @hear(now, message, edit events)
+  }
+}
+
 fn Coordinator.hear(edit self, now: Second, message: Message, edit events: List<Event>) {
+  claim every node: Node {
+    every second: Int {
+      entered(@ledger, node, second)
+        == (entered(old @ledger, node, second) | reported_in(message, node, second))
+    }
+  }
+
   match message {
     :station_reply(reply) => {
-      for observation in reply.summary.observations {
-        @ledger.add_station(reply.station, observation)
-      }
-
+      @ledger.add_station_report(reply.station, reply.summary.observations)
       @contacts[reply.station].hear(now, reply)
     }
     :team_reply(reply) => {
-      for observation in reply.summary.observations { @ledger.add_summit(observation) }
+      @ledger.add_summit_report(reply.summary.observations)
       if reply.has_heard_call and not @team.has_left { events.push(:team_left) }
       expected = @team.arrival
       @team.hear(reply)

@@ -7,6 +7,22 @@ pub type Satellites = u64
 // A receiver recorded these satellites in every second of the span.
 pub data Observation { span: Span, satellites: Satellites }
 
+// The satellites that any of the observations has for this second.
+pub spec fn observed(observations: [Observation], second: Int) -> Satellites {
+  last = observations.last() else return 0
+  observed(observations[..observations.size - 1], second) | in_second(last, second)
+}
+
+spec fn in_second(observation: Observation, second: Int) -> Satellites {
+  if observation.span.from <= second < observation.span.to { observation.satellites } else { 0 }
+}
+
+proof fn one_more_observed(known: Satellites, observations: [Observation], done: Int, second: Int) {
+  require 0 <= done < observations.size
+  claim (known | observed(observations[..done + 1], second))
+    == ((known | observed(observations[..done], second)) | in_second(observations[done], second))
+}
+
 // What a receiver is known to have recorded in each second.
 type Track = Map<Second, Satellites>
 
@@ -18,6 +34,14 @@ pub type Ledger { pub readonly min_satellites: Int, summit: Track, pairs: List<P
   claim every pair in @pairs { is_exact(pair, @summit, @min_satellites) }
 
 spec fn seen(track: Track, second: Int) -> Satellites { track.get(second) else 0 }
+
+pub spec fn Ledger.station_count(self) -> Int { @pairs.size }
+
+pub spec fn Ledger.at_summit(self, second: Int) -> Satellites { seen(@summit, second) }
+
+pub spec fn Ledger.at_station(self, station: Int, second: Int) -> Satellites {
+  if @pairs.get(station) is some(pair) { seen(pair.track, second) } else { 0 }
+}
 
 // A second counts just when both receivers recorded enough of the same satellites in it. The total
 // is the size of a set, so no second can be in it twice.
@@ -105,6 +129,55 @@ pub fn Ledger.add_station(edit self, station: Int, added: Observation) {
     invariant has_gained(@pairs[station].track, (old @pairs)[station].track, added, second)
 
     @add_station_second(station, second, added.satellites)
+  }
+}
+
+// Adds all of the observations in one of the summit's summaries.
+pub fn Ledger.add_summit_report(edit self, added: [Observation]) {
+  claim @station_count() == (old self).station_count()
+  claim every second: Int {
+    @at_summit(second) == ((old self).at_summit(second) | observed(added, second))
+  }
+
+  claim every i in 0..@pairs.size { identical(@pairs[i].track, (old @pairs)[i].track) }
+
+  for done, observation in added {
+    invariant @pairs.size == (old @pairs).size
+    invariant every second: Int {
+      @at_summit(second) == ((old self).at_summit(second) | observed(added[..done], second))
+    }
+
+    invariant every i in 0..@pairs.size { identical(@pairs[i].track, (old @pairs)[i].track) }
+
+    @add_summit(observation)
+  }
+}
+
+// Adds all of the observations in one of a station's summaries.
+pub fn Ledger.add_station_report(edit self, station: Int, added: [Observation]) {
+  require 0 <= station < @pairs.size
+  claim @pairs.size == (old @pairs).size and identical(@summit, old @summit)
+  claim every i in 0..@pairs.size { i == station or identical(@pairs[i], (old @pairs)[i]) }
+  claim every second: Int {
+    @at_station(station, second)
+      == ((old self).at_station(station, second) | observed(added, second))
+  }
+
+  for done, observation in added {
+    invariant @pairs.size == (old @pairs).size and identical(@summit, old @summit)
+    invariant every i in 0..@pairs.size { i == station or identical(@pairs[i], (old @pairs)[i]) }
+    invariant every second: Int {
+      @at_station(station, second)
+        == ((old self).at_station(station, second) | observed(added[..done], second))
+    }
+
+    @add_station(station, observation)
+    prove every second: Int {
+      @at_station(station, second)
+        == ((old self).at_station(station, second) | observed(added[..done + 1], second))
+    } by {
+      one_more_observed((old self).at_station(station, second), added, done, second)
+    }
   }
 }
 
