@@ -83,11 +83,11 @@ pub fn choose(candidates: [Candidate], done: [Direction], needed: Int) -> Roster
   }
 
   is_short = covered.size < needed
-  should_be_on = List.filled_by(
-    candidates.size,
-    i => not done.has(candidates[i].direction)
-      and (is_counted_on[i] or is_worth_running(candidates[i], is_short)),
-  )
+  should_be_on = List.filled_by(candidates.size, i => {
+    candidate = candidates[i]
+    is_gap = is_short and not covered.has(candidate.direction)
+    not done.has(candidate.direction) and (is_counted_on[i] or is_worth_running(candidate, is_gap))
+  })
 
   prove every direction in covered { is_covered(direction, candidates, done, should_be_on) }
   proof pigeonhole(
@@ -98,13 +98,14 @@ pub fn choose(candidates: [Candidate], done: [Direction], needed: Int) -> Roster
   Roster { should_be_on, is_short }
 }
 
-// Whether to run a station that isn't being counted on.
-fn is_worth_running(candidate: Candidate, is_short: Bool) -> Bool {
+// Whether to run a station that isn't being counted on. `is_gap` says that there are too few
+// directions, and that this station's would be another.
+fn is_worth_running(candidate: Candidate, is_gap: Bool) -> Bool {
   if not candidate.is_reserve { return true }
   match candidate.standing {
     :sound => false
     :silent => candidate.is_on  // It may be only the radio that's down.
-    :poor_sky => is_short       // The sky may clear.
-    :low_battery | :too_late => is_short and candidate.is_on
+    :poor_sky => is_gap         // The sky may clear.
+    :low_battery | :too_late => is_gap and candidate.is_on
   }
 }

@@ -67,3 +67,31 @@ test "no more reserves are woken than there are gaps" (
     expect covered.add(candidate.direction) and covered.size <= needed
   }
 }
+
+// Whether a reserve in the east runs beside two main stations, of which `sound` are sound.
+fn runs(standing: Standing, is_on: Bool, sound: Int) -> Bool {
+  south = primary(:s, if sound == 2 { :sound } else { :silent })
+  chosen([primary(:n), south, Candidate { ..reserve(:e, is_on: is_on), standing }]).has(2)
+}
+
+test "a reserve that goes silent is left on, but one that's off isn't woken" {
+  sound = each(1, 2)
+  expect runs(:silent, is_on: true, sound: sound) and not runs(:silent, is_on: false, sound: sound)
+}
+
+test "a reserve that can't finish runs on only while there are too few directions" {
+  standing = each(Standing.low_battery, :too_late)
+  expect runs(standing, is_on: true, sound: 1) and not runs(standing, is_on: true, sound: 2)
+  expect not runs(standing, is_on: false, sound: each(1, 2))
+}
+
+test "a reserve under a poor sky is tried only while there are too few directions" {
+  is_on = each(false, true)
+  expect runs(:poor_sky, is_on, sound: 1) and not runs(:poor_sky, is_on, sound: 2)
+}
+
+test "a reserve in trouble doesn't run for a direction that a sound station covers" {
+  standing = each(Standing.poor_sky, :low_battery, :too_late)
+  troubled = Candidate { ..reserve(:n, is_on: each(false, true)), standing }
+  expect chosen([primary(:n), primary(:s, :silent), troubled]) == [0, 1]
+}
