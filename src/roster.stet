@@ -36,8 +36,100 @@ spec fn is_covered(
   }
 }
 
+spec fn directions_covered(candidates: [Candidate], done: [Direction], marked: [Bool]) -> Int {
+  Direction.all.count(direction => is_covered(direction, candidates, done, marked))
+}
+
+// The direction has its minutes, or has a sound station, whether that's on or asleep.
+spec fn is_within_reach(direction: Direction, candidates: [Candidate], done: [Direction]) -> Bool {
+  done.has(direction) or any candidate in candidates {
+    candidate.standing is :sound and candidate.direction == direction
+  }
+}
+
+pub spec fn are_too_few(candidates: [Candidate], done: [Direction], needed: Int) -> Bool {
+  Direction.all.count(direction => is_within_reach(direction, candidates, done)) < needed
+}
+
+// Stations in use go before sleeping reserves, and then whichever would finish first. A tie goes to
+// a main station, and then to the earlier in the plan.
+spec fn goes_before(a: Candidate, b: Candidate, is_earlier: Bool) -> Bool {
+  is_a_asleep = a.is_reserve and not a.is_on
+  is_b_asleep = b.is_reserve and not b.is_on
+  if is_a_asleep != is_b_asleep { return is_b_asleep }
+  if a.finish != b.finish { return a.finish < b.finish }
+  if a.is_reserve != b.is_reserve { return b.is_reserve }
+  is_earlier
+}
+
+// The direction has its minutes, or a sound station there goes before this one.
+spec fn is_taken(
+  direction: Direction,
+  candidates: [Candidate],
+  done: [Direction],
+  station: Int,
+) -> Bool {
+  done.has(direction) or any i, other in candidates {
+    other.standing is :sound
+      and other.direction == direction
+      and candidates.get(station) is some(candidate)
+      and goes_before(other, candidate, i < station)
+  }
+}
+
+// It's sound, and those that go before it leave too few directions, and don't take its own.
+spec fn is_needed(candidates: [Candidate], done: [Direction], needed: Int, station: Int) -> Bool {
+  candidate = candidates.get(station) else return false
+  candidate.standing is :sound
+    and not is_taken(candidate.direction, candidates, done, station)
+    and Direction.all.count(direction => is_taken(direction, candidates, done, station)) < needed
+}
+
+// The whole rule for one station.
+pub spec fn should_run(
+  candidates: [Candidate],
+  done: [Direction],
+  needed: Int,
+  station: Int,
+) -> Bool {
+  candidate = candidates.get(station) else return false
+  if done.has(candidate.direction) { return false }
+  if not candidate.is_reserve { return true }
+
+  could_fill_gap = are_too_few(candidates, done, needed)
+    and not is_within_reach(candidate.direction, candidates, done)
+  match candidate.standing {
+    :sound => is_needed(candidates, done, needed, station)
+    :silent => candidate.is_on
+    :poor_sky => could_fill_gap
+    :low_battery | :too_late => could_fill_gap and candidate.is_on
+  }
+}
+
+// Each reserve that's woken could finish. Without it there would be too few directions, and its own
+// would be one of those missing.
+pub spec fn wakes_none_in_vain(
+  candidates: [Candidate],
+  done: [Direction],
+  needed: Int,
+  marked: [Bool],
+) -> Bool {
+  every i, candidate in candidates {
+    if candidate.is_reserve and not candidate.is_on and marked.get(i) == true {
+      candidate.standing is :sound | :poor_sky
+        and not is_covered(candidate.direction, candidates, done, marked.with_item_at(i, false))
+        and directions_covered(candidates, done, marked.with_item_at(i, false)) < needed
+    }
+  }
+}
+
 pub fn choose(candidates: [Candidate], done: [Direction], needed: Int) -> Roster {
   claim result.should_be_on.size == candidates.size
+  claim every i in 0..candidates.size {
+    result.should_be_on[i] == should_run(candidates, done, needed, i)
+  }
+
+  claim result.is_short == are_too_few(candidates, done, needed)
 
   // No battery goes to a direction that has its minutes, and no other main station is stopped.
   claim every i, candidate in candidates {
@@ -47,6 +139,8 @@ pub fn choose(candidates: [Candidate], done: [Direction], needed: Int) -> Roster
       candidate.is_reserve or result.should_be_on[i]
     }
   }
+
+  claim wakes_none_in_vain(candidates, done, needed, result.should_be_on)
 
   // Either enough directions are covered, or no sound reserve could add one.
   claim result.is_short
@@ -67,6 +161,18 @@ pub fn choose(candidates: [Candidate], done: [Direction], needed: Int) -> Roster
     (candidate.is_sleeping_reserve(), candidate.finish, candidate.is_reserve)
   })
 
+  prove every i in 0..candidates.size { ranking.has(i) }
+  prove every i in ranking { 0 <= i < candidates.size }
+  prove every b in 0..ranking.size {
+    every a in 0..b { ranking[a] != ranking[b] }
+  }
+
+  prove every b in 0..ranking.size {
+    every a in 0..b {
+      goes_before(candidates[ranking[a]], candidates[ranking[b]], ranking[a] < ranking[b])
+    }
+  }
+
   var covered = Set.of(done), is_counted_on = List.filled(candidates.size, false)
   for rank, i in ranking {
     invariant is_counted_on.size == candidates.size
@@ -76,12 +182,55 @@ pub fn choose(candidates: [Candidate], done: [Direction], needed: Int) -> Roster
       if candidates[earlier].standing is :sound { covered.has(candidates[earlier].direction) }
     }
 
+    invariant every direction in covered {
+      done.has(direction) or any earlier in ranking[..rank] {
+        candidates[earlier].standing is :sound and candidates[earlier].direction == direction
+      }
+    }
+
+    invariant every j in 0..candidates.size {
+      if is_counted_on[j] {
+        covered.size <= needed and covered.has(candidates[j].direction)
+      }
+    }
+
+    invariant every j in 0..candidates.size {
+      if is_counted_on[j] {
+        every direction: Direction {
+          if is_taken(direction, candidates, done, j) { covered.has(direction) }
+        }
+      }
+    }
+
+    invariant every later in ranking[rank..] { not is_counted_on[later] }
+    invariant every earlier in ranking[..rank] {
+      is_counted_on[earlier] == is_needed(candidates, done, needed, earlier)
+    }
+
+    prove every direction in covered { is_taken(direction, candidates, done, i) }
+    prove covered.size >= needed or every direction: Direction {
+      if is_taken(direction, candidates, done, i) { covered.has(direction) }
+    }
+
+    proof compare_sizes(
+      covered,
+      Direction.all.filter(direction => is_taken(direction, candidates, done, i)),
+    )
     candidate = candidates[i]
     if covered.size < needed and candidate.standing is :sound and covered.add(candidate.direction) {
       is_counted_on[i] = true
     }
   }
 
+  prove every direction in covered { is_within_reach(direction, candidates, done) }
+  prove covered.size >= needed or every direction: Direction {
+    if is_within_reach(direction, candidates, done) { covered.has(direction) }
+  }
+
+  proof compare_sizes(
+    covered,
+    Direction.all.filter(direction => is_within_reach(direction, candidates, done)),
+  )
   is_short = covered.size < needed
   should_be_on = List.filled_by(candidates.size, i => {
     candidate = candidates[i]
@@ -95,6 +244,29 @@ pub fn choose(candidates: [Candidate], done: [Direction], needed: Int) -> Roster
     direction => direction,
     Direction.all.filter(direction => is_covered(direction, candidates, done, should_be_on)),
   )
+  prove every i in 0..candidates.size { should_be_on[i] == should_run(candidates, done, needed, i) }
+  prove every i, candidate in candidates {
+    if candidate.is_reserve and not candidate.is_on and should_be_on[i] {
+      not is_covered(candidate.direction, candidates, done, should_be_on.with_item_at(i, false))
+        and directions_covered(candidates, done, should_be_on.with_item_at(i, false)) < needed
+    }
+  } by {
+    spec others = should_be_on.with_item_at(i, false)
+    prove not is_covered(candidate.direction, candidates, done, others)
+    prove covered.size < needed or (covered.size == needed and covered.has(candidate.direction))
+    prove every other in candidates {
+      if other.standing is :sound and not other.is_reserve {
+        is_taken(other.direction, candidates, done, i)
+      }
+    }
+
+    prove every j, other in candidates {
+      if other.standing is :sound and should_be_on[j] { covered.has(other.direction) }
+    }
+
+    covers_no_more_than(candidates, done, others, covered, candidate.direction)
+  }
+
   Roster { should_be_on, is_short }
 }
 
@@ -108,4 +280,42 @@ fn is_worth_running(candidate: Candidate, is_gap: Bool) -> Bool {
     :poor_sky => is_gap         // The sky may clear.
     :low_battery | :too_late => is_gap and candidate.is_on
   }
+}
+
+proof fn compare_sizes(set: Set<Direction>, list: [Direction]) {
+  require every b in 0..list.size {
+    every a in 0..b { list[a] != list[b] }
+  }
+
+  require every direction in set { list.has(direction) }
+  claim set.size <= list.size
+  claim if every direction in list { set.has(direction) } { set.size == list.size }
+
+  pigeonhole(set.keys(), direction => direction, list)
+  if every direction in list { set.has(direction) } {
+    pigeonhole(list, direction => direction, set.keys())
+  }
+}
+
+proof fn covers_no_more_than(
+  candidates: [Candidate],
+  done: [Direction],
+  marked: [Bool],
+  covered: Set<Direction>,
+  missing: Direction,
+) {
+  require every direction in done { covered.has(direction) }
+  require every i, candidate in candidates {
+    if candidate.standing is :sound and marked.get(i) == true { covered.has(candidate.direction) }
+  }
+
+  require not is_covered(missing, candidates, done, marked)
+  claim directions_covered(candidates, done, marked) <= covered.size
+  claim if covered.has(missing) { directions_covered(candidates, done, marked) < covered.size }
+
+  pigeonhole(
+    Direction.all.filter(direction => is_covered(direction, candidates, done, marked)),
+    direction => direction,
+    covered.keys(),
+  )
 }
