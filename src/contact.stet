@@ -7,7 +7,7 @@ import ./spans { Second, Span }
 pub type Contact {
   warmup: Int,
   pub readonly window: Span? = none,  // When it should record, or none if it should sleep.
-  order_number: Int = 0,
+  pub readonly order_number: Int = 0,
   confirmed_number: Int = 0,
   next_poll: Second,
   pub readonly received_through: Second,

@@ -3,7 +3,7 @@ import ./contact { Contact }
 import ./goal
 import ./messages { Call, Message, Node, Order, TeamPoll }
 import ./overlap { Ledger, Satellites, observed }
-import ./plans { Plan }
+import ./plans { Direction, Plan }
 import ./roster { Candidate, Standing }
 import ./spans { Second, Span }
 import ./team { Team }
@@ -41,13 +41,17 @@ pub type Coordinator {
   standings: List<Standing>,  // As last announced.
   is_short: Bool = false,
   first_call_at: Second? = none,
+  candidates: ProofOnly<List<Candidate>> = proof_only([]),  // As they were last judged.
 }
   claim @team.turnaround == @plan.turnaround
   claim @ledger.min_satellites == @plan.need.satellites
   claim @ledger.station_count() == @plan.stations.size
+  claim @contacts.size == @plan.stations.size
+  claim if @first_call_at is none { @team.last_call is none }
 
 pub fn Coordinator.new(plan: Plan) -> Coordinator {
   claim identical(result.plan, plan)
+  claim result.first_call_at is none and every contact in result.contacts { contact.window is none }
   claim every node: Node {
     every second: Int { entered(result.ledger, node, second) == 0 }
   }
@@ -100,6 +104,60 @@ spec fn has_entered(after: Ledger, before: Ledger, heard: [Message]) -> Bool {
   }
 }
 
+// The candidates are the plan's stations, and each is on if it had a window.
+spec fn describes(candidates: [Candidate], plan: Plan, contacts: [Contact]) -> Bool {
+  candidates.size == plan.stations.size
+    and contacts.size == plan.stations.size
+    and every i, station in plan.stations {
+      candidates[i].direction == station.direction
+        and candidates[i].is_reserve == station.is_reserve
+        and candidates[i].is_on == (contacts[i].window is not none)
+    }
+}
+
+// These stations are the ones that the roster's rules call for.
+spec fn Coordinator.is_right_roster(self, running: [Bool]) -> Bool {
+  done = Direction.all.filter(direction => goal.is_done(@plan, @ledger, direction))
+  needed = @plan.need.stations
+  running.size == @candidates.size
+    and (every i, is_running in running {
+      is_running == roster.should_run(@candidates, done, needed, i)
+    })
+    and roster.covers_what_it_can(@candidates, done, needed, running)
+    and roster.wakes_none_in_vain(@candidates, done, needed, running)
+}
+
+// Each window runs from the arrival to the turnaround, and the right stations have one. None does
+// once the climbers have been called, or if they won't arrive in time.
+spec fn Coordinator.has_right_windows(self, before: [Contact]) -> Bool {
+  if @first_call_at is not none or @team.arrival >= @plan.turnaround {
+    return every contact in @contacts { contact.window is none }
+  }
+
+  describes(@candidates, @plan, before)
+    and @is_right_roster(@contacts.map(contact => contact.window is not none))
+    and every contact in @contacts {
+      if contact.window is some(span) { span.from == @team.arrival and span.to == @plan.turnaround }
+    }
+}
+
+// Each order says what its own station should now be doing.
+spec fn are_current(orders: [(Int, Order)], contacts: [Contact]) -> Bool {
+  every (i, order) in orders {
+    contacts.get(i) is some(contact)
+      and order.number == contact.order_number
+      and order.window == contact.window
+      and order.received_through == contact.received_through
+  }
+}
+
+// A new window gets a higher number, and is sent at once unless the station is known to be asleep.
+spec fn is_told(station: Int, orders: [(Int, Order)], after: Contact, before: Contact) -> Bool {
+  if after.window == before.window { return after.order_number == before.order_number }
+  after.order_number > before.order_number
+    and (after.is_settled() or orders.any(each => each.0 == station))
+}
+
 // Call this in every second, with the messages that came in it.
 pub fn Coordinator.step(edit self, now: Second, heard: [Message]) -> Step {
   claim identical(@plan, old @plan)
@@ -132,6 +190,19 @@ pub fn Coordinator.step(edit self, now: Second, heard: [Message]) -> Step {
   // They're taken to have left only on their own word.
   claim @team.has_left == (old @team.has_left or heard.any(message => confirms_call(message)))
 
+  // The stations are told to do what the roster's rules call for, until the first call.
+  claim (@first_call_at is none) == (old @first_call_at is none and result.to_team?.call is none)
+  claim @has_right_windows(old @contacts)
+  claim are_current(result.to_stations, @contacts)
+  claim every i, contact in @contacts {
+    is_told(i, result.to_stations, contact, (old @contacts)[i])
+  }
+
+  // No battery goes to a direction that has its minutes.
+  claim every i, station in @plan.stations {
+    if goal.is_done(@plan, @ledger, station.direction) { @contacts[i].window is none }
+  }
+
   var step = Step {}
   @hear_all(now, heard, edit step.events)
   step.to_team = @call_team(now, edit step.events)
@@ -146,9 +217,17 @@ fn Coordinator.hear_all(edit self, now: Second, heard: [Message], edit events: L
   claim has_entered(@ledger, old @ledger, heard)
   claim @team.last_call == old @team.last_call
   claim @team.has_left == (old @team.has_left or heard.any(message => confirms_call(message)))
+  claim every i, contact in @contacts {
+    contact.window == (old @contacts)[i].window
+      and contact.order_number == (old @contacts)[i].order_number
+  }
 
   for done, message in heard {
     invariant has_entered(@ledger, old @ledger, heard[..done])
+    invariant every i, contact in @contacts {
+      contact.window == (old @contacts)[i].window
+        and contact.order_number == (old @contacts)[i].order_number
+    }
 
     @hear(now, message, edit events)
   }
@@ -230,6 +309,13 @@ fn Coordinator.judge_skies(edit self) {
 
 // Returns whether each station should be on.
 fn Coordinator.choose_stations(edit self, now: Second, edit events: List<Event>) -> List<Bool> {
+  claim result.size == @contacts.size
+  claim if @first_call_at is none {
+    describes(@candidates, @plan, @contacts) and @is_right_roster(result)
+  } else {
+    not result.has(true)
+  }
+
   if @first_call_at is not none { return List.filled(@contacts.size, false) }
 
   @judge_skies()
@@ -244,6 +330,7 @@ fn Coordinator.choose_stations(edit self, now: Second, edit events: List<Event>)
     }
   }
 
+  @candidates = proof_only(candidates)
   chosen = roster.choose(candidates, done, @plan.need.stations)
   if chosen.is_short and not @is_short { events.push(:short_of_stations) }
   @is_short = chosen.is_short
@@ -256,9 +343,24 @@ fn Coordinator.direct_stations(
   now: Second,
   edit events: List<Event>,
 ) -> List<(Int, Order)> {
+  claim @has_right_windows(old @contacts)
+  claim are_current(result, @contacts)
+  claim every i, contact in @contacts { is_told(i, result, contact, (old @contacts)[i]) }
+
   var orders = List<(Int, Order)>()
   should_be_on = @choose_stations(now, edit events)
   for i, is_wanted in should_be_on {
+    invariant @contacts.size == should_be_on.size
+    invariant every j in i..@contacts.size { @contacts[j] == (old @contacts)[j] }
+    invariant every j in 0..i {
+      @contacts[j].window
+        == if should_be_on[j] { spans.between(@team.arrival, @plan.turnaround) } else { none }
+    }
+
+    invariant every (j, _) in orders { j < i }
+    invariant are_current(orders, @contacts)
+    invariant every j in 0..i { is_told(j, orders, @contacts[j], (old @contacts)[j]) }
+
     window = if is_wanted { spans.between(@team.arrival, @plan.turnaround) } else { none }
     edit contact = @contacts[i]
     if window != contact.window {
@@ -269,6 +371,8 @@ fn Coordinator.direct_stations(
     if contact.poll(now) is some(order) { orders.push((i, order)) }
   }
 
+  prove @team.arrival >= @plan.turnaround
+    or @contacts.map(contact => contact.window is not none) == should_be_on
   orders
 }
 

@@ -106,6 +106,18 @@ pub spec fn should_run(
   }
 }
 
+// Either enough directions are covered, or no sound station could add one.
+pub spec fn covers_what_it_can(
+  candidates: [Candidate],
+  done: [Direction],
+  needed: Int,
+  marked: [Bool],
+) -> Bool {
+  directions_covered(candidates, done, marked) >= needed or every candidate in candidates {
+    if candidate.standing is :sound { is_covered(candidate.direction, candidates, done, marked) }
+  }
+}
+
 // Each reserve that's woken could finish. Without it there would be too few directions, and its own
 // would be one of those missing.
 pub spec fn wakes_none_in_vain(
