@@ -31,6 +31,25 @@ pub type Receiver {
   saved_through: Second,
   delivered_through: Second,
 }
+  claim @saved_through <= @now
+  claim is_in_order(@card) and every saved in @card { saved.span.to <= @saved_through }
+  claim is_in_order(@unsaved)
+    and every fresh in @unsaved { @saved_through <= fresh.span.from and fresh.span.to <= @now }
+
+  // What's on the card stays there, and nothing is added before a `through` that has been reported.
+  claim every method {
+    (old @card).is_prefix_of(@card)
+      and @saved_through >= old @saved_through
+      and every i in (old @card).size..@card.size { @card[i].span.from >= old @saved_through }
+  }
+
+spec fn is_in_order(observations: [Observation]) -> Bool {
+  every later in 0..observations.size {
+    every earlier in 0..later {
+      observations[earlier].span.to <= observations[later].span.from
+    }
+  }
+}
 
 pub fn at_station(station: Station, site: Site, now: Second) -> Receiver {
   switched_off(site, station.direction, station.warmup(), station.battery(), now)
@@ -66,7 +85,7 @@ pub fn Receiver.has_failed(self) -> Bool { @site.fails_at is some(time) and @now
 pub fn Receiver.run_until(edit self, time: Second) {
   while @now < time {
     if @is_on() {
-      if @seconds_on >= @warmup { @observe() }
+      if @seconds_on >= @warmup { note(edit @unsaved, @now, @in_view()) }
       @seconds_on += 1
       @seconds_used += 1
       @battery_left -= 1
@@ -84,17 +103,16 @@ fn Receiver.is_on(self) -> Bool {
   window.from - @warmup <= @now < window.to and @battery_left > 0 and not @has_failed()
 }
 
-fn Receiver.observe(edit self) {
-  satellites: Satellites = if conditions.is_during(@site.sky_blocked, @now) {
-    0
-  } else {
-    sky.view(@now, @site.horizon_degrees, @direction)
-  }
+fn Receiver.in_view(self) -> Satellites {
+  if conditions.is_during(@site.sky_blocked, @now) { return 0 }
+  sky.view(@now, @site.horizon_degrees, @direction)
+}
 
-  if edit @unsaved.last() is some(last) and last.span.to == @now and last.satellites == satellites {
-    last.span = Span { from: last.span.from, to: @now + 1 }
+fn note(edit unsaved: List<Observation>, now: Second, satellites: Satellites) {
+  if edit unsaved.last() is some(last) and last.span.to == now and last.satellites == satellites {
+    last.span = Span { from: last.span.from, to: now + 1 }
   } else {
-    @unsaved.push(Observation { span: Span { from: @now, to: @now + 1 }, satellites })
+    unsaved.push(Observation { span: Span { from: now, to: now + 1 }, satellites })
   }
 }
 
@@ -113,10 +131,20 @@ pub fn Receiver.stop(edit self) {
 
 // Later summaries leave out what came before `through`, since the coordinator has it.
 pub fn Receiver.mark_delivered(edit self, through: Second) {
+  claim @delivered_through == max(old @delivered_through, through)
+
   @delivered_through = max(@delivered_through, through)
 }
 
 pub fn Receiver.summary(self) -> Summary {
+  // It has only what's saved, and leaves out only what has been delivered.
+  claim every observation in result.observations { @card.has(observation) }
+  claim every saved in @card {
+    saved.span.to <= @delivered_through or result.observations.has(saved)
+  }
+
+  claim result.through == @saved_through
+
   delivered = @card.partition_point(observation => observation.span.to <= @delivered_through)
   Summary {
     sent_at: @now,

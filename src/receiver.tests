@@ -56,3 +56,12 @@ test "a flat battery ends the recording" {
   expect receiver.reported() == [Span { from: 600, to: 720 }]
     and receiver.summary().battery_left == 0
 }
+
+test "a pause within one minute isn't recorded over" {
+  var receiver = at_summit(Site {}, 600)
+  receiver.record(Span { from: 600, to: 610 })
+  receiver.run_until(620)
+  receiver.record(Span { from: 620, to: 630 })
+  receiver.run_until(660)
+  expect receiver.reported() == [Span { from: 600, to: 610 }, Span { from: 620, to: 630 }]
+}
