@@ -8,7 +8,7 @@ pub type Contact {
   warmup: Int,
   pub readonly window: Span? = none,  // When it should record, or none if it should sleep.
   pub readonly order_number: Int = 0,
-  confirmed_number: Int = 0,
+  pub readonly confirmed_number: Int = 0,
   next_poll: Second,
   pub readonly received_through: Second,
   quiet_since: Second,

@@ -104,6 +104,26 @@ spec fn has_entered(after: Ledger, before: Ledger, heard: [Message]) -> Bool {
   }
 }
 
+// A station's data is taken as received, and an order as confirmed, only on its own word.
+spec fn is_on_its_word(station: Int, heard: [Message], after: Contact, before: Contact) -> Bool {
+  (after.received_through == before.received_through
+      or heard.any(
+        message => message is :station_reply(reply)
+          and reply.station == station
+          and reply.summary.through == after.received_through
+      ))
+    and (after.confirmed_number == before.confirmed_number
+      or heard.any(
+        message => message is :station_reply(reply)
+          and reply.station == station
+          and reply.order_number == after.confirmed_number
+      ))
+}
+
+spec fn is_summit_through(message: Message, through: Int) -> Bool {
+  message is :team_reply(reply) and reply.summary.through == through
+}
+
 // The candidates are the plan's stations, and each is on if it had a window.
 spec fn describes(candidates: [Candidate], plan: Plan, contacts: [Contact]) -> Bool {
   candidates.size == plan.stations.size
@@ -165,6 +185,12 @@ pub fn Coordinator.step(edit self, now: Second, heard: [Message]) -> Step {
   // No summary is dropped, made up, or entered for the wrong receiver.
   claim has_entered(@ledger, old @ledger, heard)
 
+  // No receiver is told to stop sending data that hasn't come.
+  claim every i, contact in @contacts { is_on_its_word(i, heard, contact, (old @contacts)[i]) }
+  claim @team.received_through == old @team.received_through
+    or heard.any(message => is_summit_through(message, @team.received_through))
+  claim if result.to_team is some(poll) { poll.received_through == @team.received_through }
+
   claim if result.to_team is some(poll) {
     @team.last_call == poll.call
   } else {
@@ -215,6 +241,9 @@ pub fn Coordinator.step(edit self, now: Second, heard: [Message]) -> Step {
 
 fn Coordinator.hear_all(edit self, now: Second, heard: [Message], edit events: List<Event>) {
   claim has_entered(@ledger, old @ledger, heard)
+  claim every i, contact in @contacts { is_on_its_word(i, heard, contact, (old @contacts)[i]) }
+  claim @team.received_through == old @team.received_through
+    or heard.any(message => is_summit_through(message, @team.received_through))
   claim @team.last_call == old @team.last_call
   claim @team.has_left == (old @team.has_left or heard.any(message => confirms_call(message)))
   claim every i, contact in @contacts {
@@ -224,6 +253,12 @@ fn Coordinator.hear_all(edit self, now: Second, heard: [Message], edit events: L
 
   for done, message in heard {
     invariant has_entered(@ledger, old @ledger, heard[..done])
+    invariant every i, contact in @contacts {
+      is_on_its_word(i, heard[..done], contact, (old @contacts)[i])
+    }
+
+    invariant @team.received_through == old @team.received_through
+      or heard[..done].any(message => is_summit_through(message, @team.received_through))
     invariant every i, contact in @contacts {
       contact.window == (old @contacts)[i].window
         and contact.order_number == (old @contacts)[i].order_number
@@ -345,6 +380,7 @@ fn Coordinator.direct_stations(
 ) -> List<(Int, Order)> {
   claim @has_right_windows(old @contacts)
   claim are_current(result, @contacts)
+  claim every i, contact in @contacts { is_on_its_word(i, [], contact, (old @contacts)[i]) }
   claim every i, contact in @contacts { is_told(i, result, contact, (old @contacts)[i]) }
 
   var orders = List<(Int, Order)>()
@@ -359,6 +395,7 @@ fn Coordinator.direct_stations(
 
     invariant every (j, _) in orders { j < i }
     invariant are_current(orders, @contacts)
+    invariant every j in 0..i { is_on_its_word(j, [], @contacts[j], (old @contacts)[j]) }
     invariant every j in 0..i { is_told(j, orders, @contacts[j], (old @contacts)[j]) }
 
     window = if is_wanted { spans.between(@team.arrival, @plan.turnaround) } else { none }
