@@ -3,7 +3,7 @@
 import tasks
 import ./air { Air, Airwaves, Speed }
 import ./conditions { Conditions }
-import ./coordinator { Coordinator, Event }
+import ./coordinator { Coordinator, Event, Step }
 import ./messages { Order, StationReply, TeamReply }
 import ./overlap { Ledger }
 import ./plans { Plan }
@@ -39,22 +39,56 @@ pub fn run(
 
 // Returns the second in which the survey ended.
 fn coordinate(edit coordinator: Coordinator, announce: fn(Second, Event)) -> Second {
+  // Each step is given what was just heard, is sent out, and sets the alarm for the next second.
+  claim before Coordinator.step(_, time, given) {
+    if air.listen called {
+      last air.listen returned some(latest) and time == latest.now and given == latest.messages
+    } else {
+      time == (old coordinator).plan.start and given.is_empty()
+    }
+  }
+
+  claim before transmit(sent) { last Coordinator.step returned decided and sent == decided }
+  claim after Coordinator.step returned decided { transmit(decided) called }
+  claim before air.listen(node, alarm) {
+    node is :coordinator and last Coordinator.step(_, time, _) returned _ and alarm == time + 1
+  }
+
   var heard = air.Heard { now: coordinator.plan.start, messages: [] }
   loop {
     now = heard.now
     step = coordinator.step(now, heard.messages)
-    if step.to_team is some(poll) { Air.send(:coordinator, :summit, :team_poll(poll)) }
-    for (station, order) in step.to_stations {
-      Air.send(:coordinator, :station(station), :order(order))
-    }
-
+    transmit(step)
     for event in step.events { announce(now, event) }
     if step.is_last { return now }
     heard = air.listen(:coordinator, alarm: now + 1) else return now
   }
 }
 
+fn transmit(step: Step) {
+  // Each call and order goes on the air to the one that it's for, and nothing else does.
+  claim if step.to_team is some(poll) { Air.send(:coordinator, :summit, :team_poll(poll)) called }
+  claim every (station, order) in step.to_stations {
+    Air.send(:coordinator, :station(station), :order(order)) called
+  }
+
+  claim Air.send.calls.size == Int(step.to_team is not none) + step.to_stations.size
+
+  if step.to_team is some(poll) { Air.send(:coordinator, :summit, :team_poll(poll)) }
+  for (station, order) in step.to_stations {
+    Air.send(:coordinator, :station(station), :order(order))
+  }
+}
+
 fn play_station(plan: Plan, mountain: Conditions, index: Int) -> Receiver {
+  // It sends its receiver's summary, under its own name.
+  claim before Air.send(_, _, sent) {
+    sent is :station_reply(answer)
+      and answer.station == index
+      and last Receiver.summary returned summary
+      and answer.summary == summary
+  }
+
   var device = receiver.at_station(plan.stations[index], mountain.stations[index], plan.start)
   var order_number = 0
   while air.listen(:station(index)) is some(heard) {
@@ -89,6 +123,12 @@ fn obey(order: Order, edit device: Receiver, edit order_number: Int) {
 // The climbers have their own radio, so they answer even if their receiver fails. They also have a
 // watch, so they stop recording at the turnaround even if no call gets through.
 fn play_climbers(plan: Plan, mountain: Conditions) -> Receiver {
+  claim before Air.send(_, _, sent) {
+    sent is :team_reply(answer)
+      and last Receiver.summary returned summary
+      and answer.summary == summary
+  }
+
   var device = receiver.at_summit(mountain.summit, plan.start), has_heard_call = false
   if spans.between(mountain.arrival(plan), plan.turnaround) is some(window) {
     device.record(window)

@@ -43,6 +43,20 @@ test "with every radio dead, the turnaround is still sent on time" {
   day = play(two_stations(), Conditions { summit: dead, stations: [dead, dead] })
   expect day.time_of(:called(:turn_around)) == 2400 and day.time_of(:team_unconfirmed) == 2700
   expect day.totals() == [0, 0]
+  expect day.outcome.summit.seconds_used == 1800  // The climbers stopped by their own watch.
+}
+
+test "the turnaround reaches the climbers, even if their receiver has failed" {
+  summit = each(Site {}, Site { fails_at: at(700) })
+  dead = Site { loss_percent: 100 }
+  day = play(two_stations(), Conditions { summit, stations: [dead, dead] })
+  expect day.time_of(:called(:turn_around)) == 2400 and day.time_of(:team_left) == 2402
+}
+
+test "a turnaround that's lost is repeated until it gets through" {
+  summit = Site { sky_blocked: during(0, 9000), radio_down: during(2400, 2430) }
+  day = play(two_stations(), Conditions { summit, stations: [Site {}, Site {}] })
+  expect day.time_of(:team_left) == 2442
 }
 
 test "a station that can't be told to stop stops itself at the turnaround" {
