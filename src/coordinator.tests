@@ -1,4 +1,5 @@
 import ./messages { StationReply, TeamReply }
+import ./overlap { Observation }
 import ./receiver { Summary }
 import ./samples { clear_sky, plan_for, station }
 
@@ -66,4 +67,61 @@ test "progress is given every five minutes from the arrival" {
   var coordinator = with_two_stations()
   _ = coordinator.step(899, [from_team(840), from_station(0, 1, 780), from_station(1, 1, 899)])
   expect coordinator.step(900, []).events == [:progress(840, [(0, 180), (1, 240)])]
+}
+
+test "climbers who don't confirm that they can leave are turned around, and waited for" {
+  var coordinator = with_two_stations()
+  _ = coordinator.step(901, [from_team(900), from_station(0, 1, 900), from_station(1, 1, 900)])
+  _ = coordinator.step(903, [from_station(0, 2, 902), from_station(1, 2, 902)])
+  expect coordinator.step(2400, []).to_team?.call == :turn_around
+  expect not coordinator.step(2699, []).is_last and coordinator.step(2700, []).is_last
+}
+
+test "the stations' time to send the rest runs from the first call" {
+  var coordinator = with_two_stations()
+  _ = coordinator.step(2300, [from_team(900), from_station(0, 1, 900), from_station(1, 1, 900)])
+  expect coordinator.step(2400, []).events == [:called(:turn_around)]
+  expect not coordinator.step(2599, [from_team(2401, true)]).is_last
+  expect coordinator.step(2600, []).is_last
+}
+
+test "a shortage is announced once each time that it begins" {
+  var coordinator = with_two_stations()
+  _ = coordinator.step(100, [from_station(1, 1, 601)])
+  expect coordinator.step(180, []).events == [:reassessed(0, :silent), :short_of_stations]
+  expect coordinator.step(181, []).events.is_empty()
+  expect coordinator.step(200, [from_station(0, 1, 601)]).events == [:reassessed(0, :sound)]
+  expect coordinator.step(280, []).events == [:reassessed(1, :silent), :short_of_stations]
+}
+
+// A reply from the first station, which saw nothing from 600 s to `blind_to` and then a clear sky.
+fn after_snow(blind_to: Second, to: Second) -> Message {
+  blind = Observation { span: Span { from: 600, to: blind_to }, satellites: 0 }
+  summary = Summary { ..recorded(to), observations: [blind, clear_sky(blind_to, to)] }
+  :station_reply(StationReply { station: 0, order_number: 1, summary })
+}
+
+test "a sky is poor if over half of the last three minutes were wasted" {
+  blind_to = each(690, 691)
+  var coordinator = with_two_stations()
+  _ = coordinator.step(781, [from_team(780), after_snow(blind_to, 780)])
+  expect coordinator.standings[0] == if blind_to == 690 { Standing.sound } else { :poor_sky }
+}
+
+test "a sky is judged on the latest three minutes that both ends have reported" {
+  var coordinator = with_two_stations()
+  _ = coordinator.step(781, [from_team(780), after_snow(720, 780)])
+
+  // One end's news alone doesn't show that the sky has cleared.
+  _ = coordinator.step(841, [each(from_team(840), after_snow(720, 840))])
+  expect coordinator.standings[0] == :poor_sky
+  _ = coordinator.step(842, [from_team(840), after_snow(720, 840)])
+  expect coordinator.standings[0] == :sound
+}
+
+test "a station that has its minutes isn't reported to be in trouble" {
+  var coordinator = with_two_stations()
+  _ = coordinator.step(901, [from_station(0, 1, 900)])
+  expect coordinator.step(1100, [from_team(900), from_station(1, 1, 700)]).events
+    == [:reassessed(1, :sound), :stopped(0)]
 }

@@ -22,6 +22,15 @@ test "overlapping reports count a second once" {
   expect ledger.usable_seconds(0) == 90
 }
 
+test "a second is wasted only if the station recorded it, and the summit had enough satellites" {
+  var ledger = Ledger(1, min_satellites: 2)
+  ledger.add_summit(saw(0, 10, 0b011))
+  ledger.add_summit(saw(10, 20, 0b001))
+  ledger.add_station(0, saw(2, 5, 0b011))
+  ledger.add_station(0, saw(5, 30, 0b110))
+  expect ledger.wasted_seconds(0, Span { from: 0, to: 30 }) == 5
+}
+
 type Source = summit | first | second
 type Tick = Int where 0 <= it < 8
 type FourSatellites = u64 where it < 16

@@ -39,6 +39,14 @@ test "a plan that couldn't work is refused" {
     == "3 directions are needed, but stations with enough battery lie in only 2"
 }
 
+test "a plan that only just works is accepted" {
+  expect refusal("05:30:00", "05:51:59") == "accepted"
+  expect refusal(`"minutes": 20`, `"minutes": 52`) == "accepted"  // This empties High Pass.
+
+  // A reserve needn't be warm by the arrival.
+  expect refusal(`"warmup_minutes": 4`, `"warmup_minutes": 40`) == "accepted"
+}
+
 test "a mistake in a field is named" {
   expect refusal(`"SW"`, `"SSW"`).contains("stations[1].direction")
   expect refusal(`"reserve"`, `"reserved"`).contains("reserved")

@@ -27,3 +27,11 @@ test "the results list finished pairs first, and leave out those with nothing" {
   ledger.add_station(0, clear_sky(0, 900))
   expect results(plan, ledger).starts_with("\nSuccess: 2 directions (S, NW), with 2 needed.\n")
 }
+
+test "a pair that shared a single second is listed" {
+  var ledger = Ledger(1, 4)
+  ledger.add_summit(clear_sky(600, 1200))
+  ledger.add_station(0, clear_sky(0, 601))
+  expect results(plan_for([station("Col", :s)]), ledger)
+    .ends_with("Col (S): 0m01s\n    1970-01-01T00:10:00Z to 1970-01-01T00:10:01Z  0m01s\n")
+}
