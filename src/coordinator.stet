@@ -174,8 +174,8 @@ spec fn are_current(orders: [(Int, Order)], contacts: [Contact]) -> Bool {
 // A new window gets a higher number, and is sent at once unless the station is known to be asleep.
 spec fn is_told(station: Int, orders: [(Int, Order)], after: Contact, before: Contact) -> Bool {
   if after.window == before.window { return after.order_number == before.order_number }
-  after.order_number > before.order_number
-    and (after.is_settled() or orders.any(each => each.0 == station))
+  is_asleep = after.window is none and after.confirmed_number == after.order_number
+  after.order_number > before.order_number and (is_asleep or orders.any(each => each.0 == station))
 }
 
 // Call this in every second, with the messages that came in it.
