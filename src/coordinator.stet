@@ -386,7 +386,6 @@ fn Coordinator.direct_stations(
   var orders = List<(Int, Order)>()
   should_be_on = @choose_stations(now, edit events)
   for i, is_wanted in should_be_on {
-    invariant @contacts.size == should_be_on.size
     invariant every j in i..@contacts.size { @contacts[j] == (old @contacts)[j] }
     invariant every j in 0..i {
       @contacts[j].window
@@ -394,9 +393,6 @@ fn Coordinator.direct_stations(
     }
 
     invariant every (j, _) in orders { j < i }
-    invariant are_current(orders, @contacts)
-    invariant every j in 0..i { is_on_its_word(j, [], @contacts[j], (old @contacts)[j]) }
-    invariant every j in 0..i { is_told(j, orders, @contacts[j], (old @contacts)[j]) }
 
     window = if is_wanted { spans.between(@team.arrival, @plan.turnaround) } else { none }
     edit contact = @contacts[i]

@@ -164,8 +164,7 @@ pub fn Ledger.add_station_report(edit self, station: Int, added: [Observation]) 
   }
 
   for done, observation in added {
-    invariant @pairs.size == (old @pairs).size and identical(@summit, old @summit)
-    invariant every i in 0..@pairs.size { i == station or identical(@pairs[i], (old @pairs)[i]) }
+    // The station has gained the observations so far.
     invariant every second: Int {
       @at_station(station, second)
         == ((old self).at_station(station, second) | observed(added[..done], second))

@@ -152,6 +152,7 @@ pub fn choose(candidates: [Candidate], done: [Direction], needed: Int) -> Roster
     }
   }
 
+  // Nor to a reserve that isn't needed.
   claim wakes_none_in_vain(candidates, done, needed, result.should_be_on)
 
   // Either enough directions are covered, or no sound reserve could add one.
@@ -174,30 +175,15 @@ pub fn choose(candidates: [Candidate], done: [Direction], needed: Int) -> Roster
   })
 
   prove every i in 0..candidates.size { ranking.has(i) }
-  prove every i in ranking { 0 <= i < candidates.size }
-  prove every b in 0..ranking.size {
-    every a in 0..b { ranking[a] != ranking[b] }
-  }
-
-  prove every b in 0..ranking.size {
-    every a in 0..b {
-      goes_before(candidates[ranking[a]], candidates[ranking[b]], ranking[a] < ranking[b])
-    }
-  }
 
   var covered = Set.of(done), is_counted_on = List.filled(candidates.size, false)
   for rank, i in ranking {
-    invariant is_counted_on.size == candidates.size
+    // `covered` is what's done or counted on, and until it's enough, it has every sound direction
+    // so far.
     invariant every direction in done { covered.has(direction) }
     invariant every direction in covered { is_covered(direction, candidates, done, is_counted_on) }
     invariant covered.size >= needed or every earlier in ranking[..rank] {
       if candidates[earlier].standing is :sound { covered.has(candidates[earlier].direction) }
-    }
-
-    invariant every direction in covered {
-      done.has(direction) or any earlier in ranking[..rank] {
-        candidates[earlier].standing is :sound and candidates[earlier].direction == direction
-      }
     }
 
     invariant every j in 0..candidates.size {
@@ -214,11 +200,11 @@ pub fn choose(candidates: [Candidate], done: [Direction], needed: Int) -> Roster
       }
     }
 
-    invariant every later in ranking[rank..] { not is_counted_on[later] }
     invariant every earlier in ranking[..rank] {
       is_counted_on[earlier] == is_needed(candidates, done, needed, earlier)
     }
 
+    // So until then it has just the directions that are taken before this station.
     prove every direction in covered { is_taken(direction, candidates, done, i) }
     prove covered.size >= needed or every direction: Direction {
       if is_taken(direction, candidates, done, i) { covered.has(direction) }
@@ -264,18 +250,6 @@ pub fn choose(candidates: [Candidate], done: [Direction], needed: Int) -> Roster
     }
   } by {
     spec others = should_be_on.with_item_at(i, false)
-    prove not is_covered(candidate.direction, candidates, done, others)
-    prove covered.size < needed or (covered.size == needed and covered.has(candidate.direction))
-    prove every other in candidates {
-      if other.standing is :sound and not other.is_reserve {
-        is_taken(other.direction, candidates, done, i)
-      }
-    }
-
-    prove every j, other in candidates {
-      if other.standing is :sound and should_be_on[j] { covered.has(other.direction) }
-    }
-
     covers_no_more_than(candidates, done, others, covered, candidate.direction)
   }
 
