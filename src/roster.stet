@@ -1,4 +1,6 @@
 // Chooses which stations should be on.
+part roster_rules
+
 import ./plans { Direction }
 import ./spans { Second }
 
@@ -23,117 +25,6 @@ fn Candidate.is_sleeping_reserve(self) -> Bool { @is_reserve and not @is_on }
 
 // `is_short` says that the chosen stations can't be counted on for enough directions.
 pub data Roster { should_be_on: List<Bool>, is_short: Bool }
-
-// The direction has its minutes, or one of the marked stations there is sound.
-spec fn is_covered(
-  direction: Direction,
-  candidates: [Candidate],
-  done: [Direction],
-  marked: [Bool],
-) -> Bool {
-  done.has(direction) or any i, candidate in candidates {
-    marked.get(i) == true and candidate.standing is :sound and candidate.direction == direction
-  }
-}
-
-spec fn directions_covered(candidates: [Candidate], done: [Direction], marked: [Bool]) -> Int {
-  Direction.all.count(direction => is_covered(direction, candidates, done, marked))
-}
-
-// The direction has its minutes, or has a sound station, whether that's on or asleep.
-spec fn is_within_reach(direction: Direction, candidates: [Candidate], done: [Direction]) -> Bool {
-  done.has(direction) or any candidate in candidates {
-    candidate.standing is :sound and candidate.direction == direction
-  }
-}
-
-pub spec fn are_too_few(candidates: [Candidate], done: [Direction], needed: Int) -> Bool {
-  Direction.all.count(direction => is_within_reach(direction, candidates, done)) < needed
-}
-
-// Stations in use go before sleeping reserves, and then whichever would finish first. A tie goes to
-// a main station, and then to the earlier in the plan.
-spec fn goes_before(a: Candidate, b: Candidate, is_earlier: Bool) -> Bool {
-  is_a_asleep = a.is_reserve and not a.is_on
-  is_b_asleep = b.is_reserve and not b.is_on
-  if is_a_asleep != is_b_asleep { return is_b_asleep }
-  if a.finish != b.finish { return a.finish < b.finish }
-  if a.is_reserve != b.is_reserve { return b.is_reserve }
-  is_earlier
-}
-
-// The direction has its minutes, or a sound station there goes before this one.
-spec fn is_taken(
-  direction: Direction,
-  candidates: [Candidate],
-  done: [Direction],
-  station: Int,
-) -> Bool {
-  done.has(direction) or any i, other in candidates {
-    other.standing is :sound
-      and other.direction == direction
-      and candidates.get(station) is some(candidate)
-      and goes_before(other, candidate, i < station)
-  }
-}
-
-// It's sound, and those that go before it leave too few directions, and don't take its own.
-spec fn is_needed(candidates: [Candidate], done: [Direction], needed: Int, station: Int) -> Bool {
-  candidate = candidates.get(station) else return false
-  candidate.standing is :sound
-    and not is_taken(candidate.direction, candidates, done, station)
-    and Direction.all.count(direction => is_taken(direction, candidates, done, station)) < needed
-}
-
-// The whole rule for one station.
-pub spec fn should_run(
-  candidates: [Candidate],
-  done: [Direction],
-  needed: Int,
-  station: Int,
-) -> Bool {
-  candidate = candidates.get(station) else return false
-  if done.has(candidate.direction) { return false }
-  if not candidate.is_reserve { return true }
-
-  could_fill_gap = are_too_few(candidates, done, needed)
-    and not is_within_reach(candidate.direction, candidates, done)
-  match candidate.standing {
-    :sound => is_needed(candidates, done, needed, station)
-    :silent => candidate.is_on
-    :poor_sky => could_fill_gap
-    :low_battery | :too_late => could_fill_gap and candidate.is_on
-  }
-}
-
-// Either enough directions are covered, or no sound station could add one.
-pub spec fn covers_what_it_can(
-  candidates: [Candidate],
-  done: [Direction],
-  needed: Int,
-  marked: [Bool],
-) -> Bool {
-  directions_covered(candidates, done, marked) >= needed or every candidate in candidates {
-    if candidate.standing is :sound { is_covered(candidate.direction, candidates, done, marked) }
-  }
-}
-
-// Each reserve that's woken could finish. Without it there would be too few directions, and its own
-// would be one of those missing.
-pub spec fn wakes_none_in_vain(
-  candidates: [Candidate],
-  done: [Direction],
-  needed: Int,
-  marked: [Bool],
-) -> Bool {
-  every i, candidate in candidates {
-    if candidate.is_reserve and not candidate.is_on and marked.get(i) == true {
-      candidate.standing is :sound | :poor_sky
-        and not is_covered(candidate.direction, candidates, done, marked.with_item_at(i, false))
-        and directions_covered(candidates, done, marked.with_item_at(i, false)) < needed
-    }
-  }
-}
 
 pub fn choose(candidates: [Candidate], done: [Direction], needed: Int) -> Roster {
   claim result.should_be_on.size == candidates.size
@@ -266,42 +157,4 @@ fn is_worth_running(candidate: Candidate, is_gap: Bool) -> Bool {
     :poor_sky => is_gap         // The sky may clear.
     :low_battery | :too_late => is_gap and candidate.is_on
   }
-}
-
-proof fn compare_sizes(set: Set<Direction>, list: [Direction]) {
-  require every b in 0..list.size {
-    every a in 0..b { list[a] != list[b] }
-  }
-
-  require every direction in set { list.has(direction) }
-  claim set.size <= list.size
-  claim if every direction in list { set.has(direction) } { set.size == list.size }
-
-  pigeonhole(set.keys(), direction => direction, list)
-  if every direction in list { set.has(direction) } {
-    pigeonhole(list, direction => direction, set.keys())
-  }
-}
-
-proof fn covers_no_more_than(
-  candidates: [Candidate],
-  done: [Direction],
-  marked: [Bool],
-  covered: Set<Direction>,
-  missing: Direction,
-) {
-  require every direction in done { covered.has(direction) }
-  require every i, candidate in candidates {
-    if candidate.standing is :sound and marked.get(i) == true { covered.has(candidate.direction) }
-  }
-
-  require not is_covered(missing, candidates, done, marked)
-  claim directions_covered(candidates, done, marked) <= covered.size
-  claim if covered.has(missing) { directions_covered(candidates, done, marked) < covered.size }
-
-  pigeonhole(
-    Direction.all.filter(direction => is_covered(direction, candidates, done, marked)),
-    direction => direction,
-    covered.keys(),
-  )
 }
