@@ -65,7 +65,14 @@ pub fn choose(candidates: [Candidate], done: [Direction], needed: Int) -> Roster
     (candidate.is_sleeping_reserve(), candidate.finish, candidate.is_reserve)
   })
 
+  // The ranking has each station once, in the order that the rules give.
   prove every i in 0..candidates.size { ranking.has(i) }
+  prove every b in 0..ranking.size {
+    every a in 0..b {
+      ranking[a] != ranking[b]
+        and goes_before(candidates[ranking[a]], candidates[ranking[b]], ranking[a] < ranking[b])
+    }
+  }
 
   var covered = Set.of(done), is_counted_on = List.filled(candidates.size, false)
   for rank, i in ranking {
@@ -91,6 +98,8 @@ pub fn choose(candidates: [Candidate], done: [Direction], needed: Int) -> Roster
       }
     }
 
+    // Only the stations so far have been decided.
+    invariant every later in ranking[rank..] { not is_counted_on[later] }
     invariant every earlier in ranking[..rank] {
       is_counted_on[earlier] == is_needed(candidates, done, needed, earlier)
     }
