@@ -33,14 +33,32 @@ This optional file says what goes wrong, which the coordinator learns only by ra
 | `fails_at` | When the receiver dies |
 
 ## What's proved
-- A second counts exactly when the summaries entered for the summit and the station share enough satellites in it. It counts once, however they overlap and in whatever order they come, and a pair's spans cover exactly the seconds that count.
+The proofs are about one step of one task at a time, and cover the steps that don't panic.
+
+**The data**
+- A receiver's summary has only what's on its card, and leaves out only what it has been told has arrived. What's on a card stays there. Each reply carries that summary, and a station's carries its own number.
+- The coordinator's record starts empty, and gains exactly what it hears, each summary for the receiver that it names. It tells a receiver that its data has arrived only as far as that receiver's own replies reached.
+- A second counts exactly when that record has enough of the same satellites for the summit and the station. It counts once, however reports overlap and in whatever order they come.
+- A pair's spans cover exactly the seconds that count. They're in order, never overlap or touch, and add up to the pair's total.
+
+**The climbers**
 - Success means the stated number of different directions, each with a station that has its minutes.
-- The coordinator never says "you can leave" without success, or "turn around" early. Until the climbers confirm a call, it sends the first in the step in which it has success, and the second in its first step from the turnaround time on, whatever has been collected. It doesn't finish before they've confirmed or the turnaround has been sent.
-- The choice of stations leaves out any whose direction has its minutes. It either covers enough directions with finished or sound stations, or covers every direction that has a sound one.
+- The coordinator never says "you can leave" without success, or "turn around" early. Until the climbers confirm a call, it sends the first in the step in which it has success before the turnaround time, and the second in its first step from that time on, whatever has been collected. It doesn't finish before they've confirmed or the turnaround has been sent.
+- Each step's call and orders are handed to the radio, addressed to those that they're for, and the alarm is set for the next second.
+
+**The stations**
+
+These take each station's standing (sound, silent and so on) and its expected finish as given. Judging those is only tested.
+- After every step, the stations that are meant to be on are exactly those that the rules in NOTES.md call for. None is, in a direction that has its minutes, or once the climbers have been called or can't arrive in time.
+- Otherwise, they either cover enough directions with finished or sound stations, or cover every direction that has a sound one.
+- A reserve is woken only if there would be too few directions without it, and its own would be one of those missing. It's never one that's judged to be silent or unable to finish.
+- A change of orders is sent in the same step, with a higher number, unless the station has already confirmed that number. A station keeps to the highest-numbered order that it's given, and an overtaken reply doesn't undo a confirmation or replace a newer battery reading.
 
 ## What's only tested
-- That the coordinator takes a step in every second, enters each summary, and has its calls and choices sent.
-- Judging which stations are sound, waking no more reserves than are needed, and having stations warm in time.
-- That the listed spans really are on both receivers' cards, on generated days of lost messages, snow, cold batteries and failures.
+- Judging which stations are sound and when each would finish, and having stations warm in time.
+- Repeating calls and orders, how long the coordinator waits at the end, and that the climbers stop and confirm when they're called.
+- That the clock wakes the coordinator in every second, that the radio changes no message, and that the stations and climbers act on each one that they hear. So it's only tested from end to end that the listed spans really are on both receivers' cards and that none is lost, on generated days of lost messages, snow, cold batteries and failures.
 - That the order in which the tasks run changes nothing.
-- Reading the files, the printed text, and the simulated sky, receivers and radio.
+- Reading the files, the news, the printed results, the exit code, and the simulated sky and batteries.
+
+A signal, or output that can't be written, ends the survey where it stands, with no call to the climbers.
