@@ -53,7 +53,14 @@ pub type Coordinator {
 
 pub fn Coordinator.new(plan: Plan) -> Coordinator {
   claim identical(result.plan, plan)
-  claim result.first_call_at is none and every contact in result.contacts { contact.window is none }
+  claim result.first_call_at is none and not result.team.has_left
+  claim result.team.received_through == plan.start
+  claim every contact in result.contacts {
+    contact.window is none
+      and contact.received_through == plan.start
+      and contact.confirmed_number == contact.order_number
+  }
+
   claim every node: Node {
     every second: Int { entered(result.ledger, node, second) == 0 }
   }

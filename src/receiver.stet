@@ -42,6 +42,7 @@ pub type Receiver {
       and @saved_through >= old @saved_through
       and every i in (old @card).size..@card.size { @card[i].span.from >= old @saved_through }
   }
+  claim every method except [mark_delivered] { @delivered_through == old @delivered_through }
 
 spec fn is_in_order(observations: [Observation]) -> Bool {
   every later in 0..observations.size {
@@ -67,6 +68,8 @@ fn switched_off(
   battery: Int,
   now: Second,
 ) -> Receiver {
+  claim result.card.is_empty() and result.delivered_through == now
+
   battery_left = if site.battery_minutes is some(minutes) { Int(minutes) * 60 } else { battery }
   Receiver {
     site,

@@ -113,6 +113,7 @@ fn obey(order: Order, edit device: Receiver, edit order_number: Int) {
   claim order_number == max(old order_number, order.number)
   claim device.window
     == if order.number > old order_number { order.window } else { old device.window }
+  claim before Receiver.mark_delivered(_, through) { through == order.received_through }
 
   device.mark_delivered(order.received_through)
   if order.number <= order_number { return }  // It's a repeat, or it was overtaken.
@@ -127,6 +128,13 @@ fn play_climbers(plan: Plan, mountain: Conditions) -> Receiver {
     sent is :team_reply(answer)
       and last Receiver.summary returned summary
       and answer.summary == summary
+  }
+
+  claim before Receiver.mark_delivered(_, through) {
+    last air.listen returned some(latest)
+      and latest.messages.any(
+        each => each is :team_poll(asked) and asked.received_through == through
+      )
   }
 
   var device = receiver.at_summit(mountain.summit, plan.start), has_heard_call = false
