@@ -54,3 +54,17 @@ test "a mistake in a field is named" {
   expect refusal("06:00:00Z", "06:00:00.5Z").contains("must be a whole second")
   expect refusal(`"satellites": 5`, `"satellites": 0`).contains("need.satellites")
 }
+
+// The example needs all four of its directions, and Lake, in the fourth, is slow to warm up.
+fn with_slow_reserve(warmup_minutes: Int) -> Text {
+  plan_json
+    .replace(`"stations": 3`, `"stations": 4`)
+    .replace(`45, "warmup_minutes": 4`, `200, "warmup_minutes": ` + "{warmup_minutes}")
+}
+
+test "a reserve that couldn't finish by the turnaround doesn't make up a direction" {
+  expect read(with_slow_reserve(84)).need.stations == 4
+  expect read(with_slow_reserve(85)) fails Invalid {
+    message: "4 directions are needed, but stations that could finish in time lie in only 3",
+  }
+}
