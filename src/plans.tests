@@ -1,4 +1,7 @@
-import ./samples { plan_json }
+import ./conditions
+import ./goal
+import ./samples { plan_for, plan_json }
+import ./survey
 
 // Why the example plan is refused once a piece of it has been replaced.
 fn refusal(piece: Str, replacement: Str) -> Text {
@@ -67,4 +70,25 @@ test "a reserve that couldn't finish by the turnaround doesn't make up a directi
   expect read(with_slow_reserve(85)) fails Invalid {
     message: "4 directions are needed, but stations that could finish in time lie in only 3",
   }
+}
+
+type Side = Int where 0 <= it <= 2
+type Battery = u32 where 1 <= it <= 16
+type Warmup = u32 where it <= 8
+type Drawn = List<(Side, Battery, Warmup)> where 1 <= it.size <= 4
+
+test "a plan is accepted just when it works on a perfect day" (drawn: Drawn) {
+  // Those that can be warm by the arrival are main stations, apart from every second one.
+  stations = List.filled_by(drawn.size, i => {
+    (side, battery_minutes, warmup_minutes) = drawn[i]
+    is_reserve = warmup_minutes >= 3 or i % 2 == 1
+    direction = Direction.all[side]
+    Station { name: "S{i}", direction, battery_minutes, warmup_minutes, is_reserve }
+  })
+
+  // Every direction is needed, so the plan is never far from being refused.
+  need = Need { stations: Set.of(drawn.map(each => each.0)).size, minutes: 2, satellites: 4 }
+  plan = Plan { ..plan_for(stations), arrival: 180, turnaround: 480, need }
+  day = survey.run(plan, conditions.ideal(plan), 1, 1_000_000, (_, _) => {})
+  expect (plan.fault() is none) == goal.is_met(plan, day.ledger)
 }
