@@ -15,7 +15,7 @@
 7. Every span that we're told to process really is on both receivers' cards.
 
 ## Other rules
-- A plan is refused if it couldn't work on a perfect day: its minutes don't fit before the turnaround, too few directions have the battery, or a main station can't be warm by the arrival.
+- A plan is refused if it couldn't work on a perfect day: its minutes don't fit before the turnaround, too few directions have a station with the battery and the time to finish, or a main station can't be warm by the arrival. Whether the sky has that many satellites isn't checked.
 - A span includes its first time and not its last. Only pairs with the summit are listed. Those that fall short are listed apart, and those with nothing are left out.
 - If two reports of one receiver differ about a second, it recorded the satellites of both.
 - A receiver saves on each minute and when it's told to stop. A failure loses what came since. Warming up uses the battery, and the radio doesn't.

@@ -87,7 +87,7 @@ fn Plan.fault(self) -> Text? {
     return "{@need.minutes} min won't fit between the arrival and the turnaround"
   }
 
-  var names = Set<Text>(), directions = Set<Direction>()
+  var names = Set<Text>(), with_battery = Set<Direction>(), in_time = Set<Direction>()
   for station in @stations {
     if not names.add(unicode.name_key(station.name)) {
       return "two stations are named {station.name}"
@@ -97,11 +97,20 @@ fn Plan.fault(self) -> Text? {
       return "the start leaves no time to wake {station.name} and warm it up before the arrival"
     }
 
-    if station.battery() >= station.warmup() + @need.seconds() { directions.add(station.direction) }
+    running_time = station.warmup() + @need.seconds()
+    if station.battery() < running_time { continue }
+    with_battery.add(station.direction)
+
+    // Its first order takes a second to arrive.
+    if @start + 1 + running_time <= @turnaround { in_time.add(station.direction) }
   }
 
-  if directions.size < @need.stations {
-    return "{@need.stations} directions are needed, but stations with enough battery lie in only {directions.size}"
+  if with_battery.size < @need.stations {
+    return "{@need.stations} directions are needed, but stations with enough battery lie in only {with_battery.size}"
+  }
+
+  if in_time.size < @need.stations {
+    return "{@need.stations} directions are needed, but stations that could finish in time lie in only {in_time.size}"
   }
 
   none
