@@ -153,13 +153,12 @@ fn check_promises(plan: Plan, day: Run) {
   }
 }
 
-fn with_reserves() -> Plan {
-  reserves = [station("Tarn", :n), station("Ridge", :e)].map(each => plans.Station {
-    ..each,
-    is_reserve: true,
-  })
+fn reserve(name: Str, direction: plans.Direction) -> plans.Station {
+  plans.Station { ..station(name, direction), is_reserve: true }
+}
 
-  plan_for([station("Col", :n), station("Hut", :s)] + reserves)
+fn with_reserves() -> Plan {
+  plan_for([station("Col", :n), station("Hut", :s), reserve("Tarn", :n), reserve("Ridge", :e)])
 }
 
 test "whatever the mountain does, the promises hold" (
@@ -332,4 +331,15 @@ test "an overtaken order doesn't wake a station that has been stopped" {
 test "an overtaken order doesn't stop a station that has been woken again" {
   expect obedience([(1, window), (3, window), (2, none), (3, window)])
     == Obedience { seconds_used: 60 + 600, following: [1, 3, 3, 3] }
+}
+
+test "a reserve that's snowed in doesn't push out one that's getting there slowly" {
+  plan =
+    plan_for([station("Col", :n), station("Hut", :s), reserve("Ridge", :e), reserve("Cave", :w)])
+  var showers = Site {}
+  for from in 600..2400 by 180 { showers.sky_blocked += during(from, from + 120) }
+  snow = Site { sky_blocked: during(0, 9000) }
+  day = play(plan, Conditions { stations: [Site {}, Site { fails_at: at(0) }, showers, snow] })
+  expect day.time_of(:called(:leave)) is not none
+  expect day.time_of(:reassessed(3, :sound)) is none
 }
