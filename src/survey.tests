@@ -343,3 +343,26 @@ test "a reserve that's snowed in doesn't push out one that's getting there slowl
   expect day.time_of(:called(:leave)) is not none
   expect day.time_of(:reassessed(3, :sound)) is none
 }
+
+fn Run.standings_of(self, station: Int) -> List<roster.Standing> {
+  @news.filter_map(((_, event)) => if event is :reassessed(i, standing) and i == station {
+    standing
+  } else {
+    none
+  })
+}
+
+type Onset = Int where 0 <= it <= 16
+
+test "a station that stays snowed in is never trusted again" (
+  summit: Troubles,
+  onsets: [Onset; 4],
+) {
+  set_time_limit(120s)
+  stations = onsets.map(minute => Site { sky_blocked: during(minute * 60, 9000) })
+  day = play(with_reserves(), Conditions { summit: site_with(summit), stations })
+  for i in 0..4 {
+    standings = day.standings_of(i)
+    if standings.find(:poor_sky) is some(first) { expect not standings[first..].has(:sound) }
+  }
+}
