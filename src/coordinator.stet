@@ -226,15 +226,18 @@ fn Coordinator.assess(self, now: Second, index: Int) -> Candidate {
   }
 }
 
-// A station's sky is poor if it wasted most of the latest stretch that both ends have reported.
+// A station's sky is poor if it wasted most of the latest stretch that both ends have reported. It
+// stays so until half of a stretch counts, since sleeping or warming up says nothing about the sky.
 fn Coordinator.judge_skies(edit self) {
   for i, edit sky in @skies {
     to = min(@contacts[i].received_through, @team.received_through)
     if to <= sky.judged_through { continue }
     stretch = Span { from: max(to - @plan.patience, @plan.start), to }
-    sky = Sky {
-      judged_through: to,
-      is_poor: @ledger.wasted_seconds(i, stretch) * 2 > @plan.patience,
+    sky.judged_through = to
+    sky.is_poor = if sky.is_poor {
+      @ledger.usable_seconds_in(i, stretch) * 2 < @plan.patience
+    } else {
+      @ledger.wasted_seconds(i, stretch) * 2 > @plan.patience
     }
   }
 }

@@ -119,6 +119,14 @@ test "a sky is judged on the latest three minutes that both ends have reported" 
   expect coordinator.standings[0] == :sound
 }
 
+test "a poor sky has cleared once half of the last three minutes count" {
+  to = each(809, 810)
+  var coordinator = with_two_stations()
+  _ = coordinator.step(781, [from_team(780), after_snow(720, 780)])
+  _ = coordinator.step(811, [from_team(to), after_snow(720, to)])
+  expect coordinator.standings[0] == if to == 810 { Standing.sound } else { :poor_sky }
+}
+
 test "a station that has its minutes isn't reported to be in trouble" {
   var coordinator = with_two_stations()
   _ = coordinator.step(901, [from_station(0, 1, 900)])

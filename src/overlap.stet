@@ -199,6 +199,17 @@ pub fn Ledger.usable_spans(self, station: Int) -> List<Span> {
   spans.of(@pairs[station].usable)
 }
 
+// How many of these seconds count for the station.
+pub fn Ledger.usable_seconds_in(self, station: Int, span: Span) -> Int {
+  pair = @pairs[station]
+  var usable = 0
+  for second in span.from..span.to {
+    if pair.usable.has(second) { usable += 1 }
+  }
+
+  usable
+}
+
 // How many of these seconds the station recorded in vain, though the summit had enough satellites.
 pub fn Ledger.wasted_seconds(self, station: Int, span: Span) -> Int {
   pair = @pairs[station]
