@@ -366,3 +366,7 @@ test "a station that stays snowed in is never trusted again" (
     if standings.find(:poor_sky) is some(first) { expect not standings[first..].has(:sound) }
   }
 }
+
+test "a warm reserve isn't stopped for a station that has only just got its order" {
+  expect with_hut(Site { radio_down: during(0, 590) }).time_of(:called(:leave)) == 902
+}
