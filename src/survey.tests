@@ -370,3 +370,32 @@ test "a station that stays snowed in is never trusted again" (
 test "a warm reserve isn't stopped for a station that has only just got its order" {
   expect with_hut(Site { radio_down: during(0, 590) }).time_of(:called(:leave)) == 902
 }
+
+// When the cards came to hold enough, whenever the coordinator heard of it.
+fn Run.enough_at(self, plan: Plan) -> Second? {
+  var done_at = Map<plans.Direction, Second>()
+  for i, device in @outcome.stations {
+    last = truly_shared(@outcome.summit, device).get(299) else continue
+    direction = plan.stations[i].direction
+    done_at[direction] = min(done_at.get(direction) else last, last)
+  }
+
+  done_at.values().sorted().get(1).map(last => last + 1)
+}
+
+type Return = Int where 200 <= it <= 1000
+type Warmup = u32 where it <= 9
+
+test "a station that comes back late costs no more time than a dead one" (
+  back_at: Return,
+  warmup_minutes: Warmup,
+) {
+  set_time_limit(120s)
+  var plan = with_reserves()
+  plan.stations[1].warmup_minutes = warmup_minutes
+  late = Site { radio_down: during(0, back_at) }
+  day = play(plan, Conditions { stations: [Site {}, late, Site {}, Site {}] })
+
+  // Its reserve was woken in time, and could have had its minutes as soon as anyone.
+  expect day.enough_at(plan) == 900
+}
