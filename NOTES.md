@@ -23,7 +23,7 @@
 - Every main station runs until its direction has its minutes or the climbers are called, even if it's in trouble.
 - A station isn't counted on if it's silent for `patience_minutes`, wasted over half of the last `patience_minutes` while the summit had enough satellites, or can't finish on its battery or by the turnaround. Seconds that haven't been reported yet are taken to be good.
 - A station with a poor sky is trusted again once half of the last `patience_minutes` count. Sleep, warming up and the summit's own bad sky don't clear it.
-- A reserve is woken only if too few directions can be counted on, and only if it could finish. The one that would finish first is chosen. It goes back to sleep when enough others are level with it or ahead.
+- A reserve is woken only if too few directions can be counted on, and only if it could finish. The one that would finish first is chosen. It goes back to sleep when enough others are level with it or ahead, allowing for any warm-up that they say they still need.
 - A reserve that goes silent is left on, since it may be only its radio. One in other trouble runs only while there are too few directions, and no sound station lies in its own.
 - The turnaround message is also sent if "you can leave" hasn't been confirmed by then, and it wins a tie. All receivers stop by themselves at the turnaround.
 - After the first call, stations have `collect_minutes` to send the rest. Climbers who don't answer are called until `collect_minutes` after the turnaround. Summaries that come in that time count, so a survey that was turned around can still succeed.

@@ -13,6 +13,7 @@ pub type Contact {
   pub readonly received_through: Second,
   quiet_since: Second,
   powered_at: Second,  // When its window has it switch on, if it has one.
+  warm_at: Second,     // By its own word, which is later than planned if its order was held up.
   battery_left: Int,
   battery_read_at: Second,
 }
@@ -24,6 +25,7 @@ pub fn Contact.new(station: Station, start: Second) -> Contact {
     received_through: start,
     quiet_since: start,
     powered_at: start,
+    warm_at: start,
     battery_left: station.battery(),
     battery_read_at: start,
   }
@@ -56,6 +58,7 @@ pub fn Contact.hear(edit self, now: Second, reply: StationReply) {
   @quiet_since = now
   @confirmed_number = max(@confirmed_number, reply.order_number)
   @received_through = max(@received_through, reply.summary.through)
+  if reply.summary.warm_at is some(time) { @warm_at = max(@warm_at, time) }
 
   // The first reading of a flat battery is kept, since it's the nearest to when it gave out.
   if reply.summary.sent_at > @battery_read_at and @battery_left > 0 {
@@ -83,7 +86,8 @@ pub fn Contact.forecast(
   missing: Int,
 ) -> Forecast {
   powered_at = @power_time(now, arrival)
-  unknown_from = max(powered_at + @warmup, min(@received_through, summit_through))
+  ready_at = max(powered_at + @warmup, @warm_at)
+  unknown_from = max(ready_at, min(@received_through, summit_through))
   Forecast {
     finish: unknown_from + missing,
     battery_end: max(powered_at, @battery_read_at) + @battery_left,

@@ -65,6 +65,17 @@ test "if the climbers come early, a station that's waiting can switch on now" {
   expect ordered_on().forecast(300, arrival: 200, summit_through: 0, missing: 300).finish == 660
 }
 
+test "a station's own word on when it's warm stands, even if an older reply follows" {
+  var contact = ordered_on()
+  for (sent_at, warm_at) in [(590, 650), (560, 600)] {
+    var answer = reply(sent_at)
+    answer.summary.warm_at = warm_at
+    contact.hear(591, answer)
+  }
+
+  expect contact.forecast(591, 600, 540, missing: 300).finish == 950
+}
+
 test "seconds that either end has yet to report are taken to be good" {
   var contact = ordered_on()
   contact.hear(801, reply(800))

@@ -14,6 +14,7 @@ pub data Summary {
   observations: List<Observation>,
   through: Second,
   battery_left: Int,
+  warm_at: Second? = none,  // If it's on, when it was or will be ready to record.
 }
 
 pub type Receiver {
@@ -154,5 +155,6 @@ pub fn Receiver.summary(self) -> Summary {
     observations: copy @card[delivered..],
     through: @saved_through,
     battery_left: @battery_left,
+    warm_at: if @is_on() { @now - @seconds_on + @warmup } else { none },
   }
 }

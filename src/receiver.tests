@@ -43,6 +43,14 @@ test "after a stop it has to warm up again" {
   expect receiver.reported() == [Span { from: 600, to: 700 }, Span { from: 860, to: 900 }]
 }
 
+test "while it's on, it says when it's warm" {
+  var receiver = at_station(station("Col", :n), Site {}, 700)
+  expect receiver.summary().warm_at is none
+  receiver.record(Span { from: 600, to: 1200 })
+  receiver.run_until(each(700, 730, 800))
+  expect receiver.summary().warm_at == 760
+}
+
 test "a failure loses what wasn't saved" {
   var receiver = ordered(Site { fails_at: Moment.from_seconds(750) })
   receiver.run_until(900)
