@@ -399,3 +399,19 @@ test "a station that comes back late costs no more time than a dead one" (
   // Its reserve was woken in time, and could have had its minutes as soon as anyone.
   expect day.enough_at(plan) == 900
 }
+
+// The summit's radio is down from just before the arrival.
+fn with_summit_unheard(until: Second, hut: Site) -> Run {
+  summit = Site { radio_down: during(590, until) }
+  play(with_reserves(), Conditions { summit, stations: [Site {}, hut, Site {}, Site {}] })
+}
+
+test "a snowed-in station is replaced even while the summit can't be heard" {
+  day = with_summit_unheard(2200, Site { sky_blocked: during(0, 9000) })
+  expect day.time_of(:called(:leave)) == 2202
+}
+
+test "while the summit can't be heard, a reserve isn't stopped for a station that has nothing" {
+  hut = Site { radio_down: during(100, 780), sky_blocked: during(0, 780) }
+  expect with_summit_unheard(2200, hut).enough_at(with_reserves()) == 900
+}
