@@ -415,3 +415,24 @@ test "while the summit can't be heard, a reserve isn't stopped for a station tha
   hut = Site { radio_down: during(100, 780), sky_blocked: during(0, 780) }
   expect with_summit_unheard(2200, hut).enough_at(with_reserves()) == 900
 }
+
+type Outage = Int where 600 <= it <= 2380
+
+test "whatever befalls one station, there's enough once the summit is heard again" (
+  troubles: Troubles,
+  until: Outage,
+) {
+  set_time_limit(120s)
+  expect with_summit_unheard(until, site_with(troubles)).time_of(:called(:leave)) is not none
+}
+
+type Thaw = Int where 5 <= it <= 16
+
+test "a station that comes back from the snow costs no more time than a dead one" (
+  minute: Thaw,
+  until: Outage,
+) {
+  set_time_limit(120s)
+  hut = Site { radio_down: during(100, minute * 60), sky_blocked: during(0, minute * 60) }
+  expect with_summit_unheard(until, hut).enough_at(with_reserves()) == 900
+}
