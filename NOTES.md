@@ -21,8 +21,9 @@
 - A receiver saves on each minute and when it's told to stop. A failure loses what came since. Warming up uses the battery, and the radio doesn't.
 - The coordinator asks the climbers, and each station that isn't known to be asleep, for a summary every 20 seconds. Each request repeats the current call or order.
 - Every main station runs until its direction has its minutes or the climbers are called, even if it's in trouble.
-- A station isn't counted on if it's silent for `patience_minutes`, wasted over half of the last `patience_minutes` while the summit had enough satellites, or can't finish on its battery or by the turnaround. Seconds that haven't been reported yet are taken to be good.
+- A station isn't counted on if it's silent for `patience_minutes`, wasted over half of the last `patience_minutes` while the summit had enough satellites, or can't finish on its battery or by the turnaround. Seconds that it hasn't reported yet are taken to be good, and so are those in which it had enough satellites and that the summit hasn't reported yet.
 - A station with a poor sky is trusted again once half of the last `patience_minutes` count. Sleep, warming up and the summit's own bad sky don't clear it.
+- While the summit's reports are over `patience_minutes` behind a station's, a station that still needs minutes is judged in the same way on its own satellites alone.
 - A reserve is woken only if too few directions can be counted on, and only if it could finish. The one that would finish first is chosen. It goes back to sleep when enough others are level with it or ahead, allowing for any warm-up that they say they still need.
 - A reserve that goes silent is left on, since it may be only its radio. One in other trouble runs only while there are too few directions, and no sound station lies in its own.
 - The turnaround message is also sent if "you can leave" hasn't been confirmed by then, and it wins a tie. All receivers stop by themselves at the turnaround.

@@ -1,6 +1,7 @@
 // The coordinator's line to one station: what it has been told, what it has answered, and so how
 // far it can be counted on.
 import ./messages { Order, StationReply, poll_interval }
+import ./outlook { Outlook }
 import ./plans { Station }
 import ./spans { Second, Span }
 
@@ -11,6 +12,7 @@ pub type Contact {
   pub readonly confirmed_number: Int = 0,
   next_poll: Second,
   pub readonly received_through: Second,
+  pub readonly outlook: Outlook,
   quiet_since: Second,
   powered_at: Second,  // When its window has it switch on, if it has one.
   warm_at: Second,     // By its own word, which is later than planned if its order was held up.
@@ -18,11 +20,12 @@ pub type Contact {
   battery_read_at: Second,
 }
 
-pub fn Contact.new(station: Station, start: Second) -> Contact {
+pub fn Contact.new(station: Station, min_satellites: Int, start: Second) -> Contact {
   Contact {
     warmup: station.warmup(),
     next_poll: start,
     received_through: start,
+    outlook: Outlook(min_satellites, start),
     quiet_since: start,
     powered_at: start,
     warm_at: start,
@@ -58,6 +61,7 @@ pub fn Contact.hear(edit self, now: Second, reply: StationReply) {
   @quiet_since = now
   @confirmed_number = max(@confirmed_number, reply.order_number)
   @received_through = max(@received_through, reply.summary.through)
+  @outlook.add(reply.summary)
   if reply.summary.warm_at is some(time) { @warm_at = max(@warm_at, time) }
 
   // The first reading of a flat battery is kept, since it's the nearest to when it gave out.
@@ -77,7 +81,8 @@ pub fn Contact.is_silent(self, now: Second, patience: Int) -> Bool {
 pub data Forecast { finish: Second, battery_end: Second }
 
 // When it would have its minutes if it were on and all went well, and when its battery would give
-// out. Seconds that either end has yet to report are taken to be good.
+// out. Seconds that it has yet to report are taken to be good, and so are its clear ones that the
+// summit has yet to report.
 pub fn Contact.forecast(
   self,
   now: Second,
@@ -87,9 +92,9 @@ pub fn Contact.forecast(
 ) -> Forecast {
   powered_at = @power_time(now, arrival)
   ready_at = max(powered_at + @warmup, @warm_at)
-  unknown_from = max(ready_at, min(@received_through, summit_through))
+  unknown_from = max(ready_at, @received_through)
   Forecast {
-    finish: unknown_from + missing,
+    finish: @outlook.finish(max(arrival, summit_through), missing, unknown_from),
     battery_end: max(powered_at, @battery_read_at) + @battery_left,
   }
 }

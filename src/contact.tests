@@ -1,10 +1,10 @@
 import ./receiver { Summary }
-import ./samples { station }
+import ./samples { clear_sky, station }
 
 const window = Span { from: 600, to: 2400 }
 
 // It has an hour of battery, and takes a minute to warm up.
-fn asleep() -> Contact { Contact(station("Col", :n), 0) }
+fn asleep() -> Contact { Contact(station("Col", :n), 4, 0) }
 
 fn ordered_on() -> Contact {
   var contact = asleep()
@@ -76,9 +76,30 @@ test "a station's own word on when it's warm stands, even if an older reply foll
   expect contact.forecast(591, 600, 540, missing: 300).finish == 950
 }
 
+// It has reported up to 800 s, and had enough satellites only in this stretch.
+fn clear_only(from: Second, to: Second) -> Contact {
+  var contact = ordered_on(), answer = reply(800)
+  answer.summary.observations = [clear_sky(from, to)]
+  contact.hear(801, answer)
+  contact
+}
+
 test "seconds that either end has yet to report are taken to be good" {
-  var contact = ordered_on()
-  contact.hear(801, reply(800))
+  contact = clear_only(600, 800)
   expect contact.forecast(1000, 600, summit_through: 700, missing: 100).finish == 800
   expect contact.forecast(1000, 600, summit_through: 960, missing: 100).finish == 900
+}
+
+test "seconds that the station says it missed aren't, even before the summit reports them" {
+  expect clear_only(770, 800).forecast(1000, 600, summit_through: 700, missing: 100).finish == 870
+}
+
+test "nor are those before the climbers arrive" {
+  expect clear_only(600, 800).forecast(801, 750, summit_through: 0, missing: 100).finish == 850
+}
+
+test "a station that was stopped keeps the seconds that the summit has yet to report" {
+  var contact = clear_only(600, 800)
+  contact.order(801, none)
+  expect contact.forecast(1000, 600, summit_through: 600, missing: 300).finish == 1160
 }

@@ -32,7 +32,11 @@ pub data Step {
   is_last: Bool = false,
 }
 
-type Sky { judged_through: Second, is_poor: Bool = false }
+type Sky {
+  judged_through: Second,
+  is_poor: Bool = false,   // By what it shares with the summit.
+  is_blind: Bool = false,  // By its own reports alone.
+}
 
 pub type Coordinator {
   pub readonly plan: Plan,
@@ -69,7 +73,7 @@ pub fn Coordinator.new(plan: Plan) -> Coordinator {
     plan,
     ledger: Ledger(plan.stations.size, plan.need.satellites),
     team: Team(plan.start, plan.arrival, plan.turnaround),
-    contacts: plan.stations.map(station => Contact(station, plan.start)),
+    contacts: plan.stations.map(station => Contact(station, plan.need.satellites, plan.start)),
     skies: List.filled(plan.stations.size, Sky { judged_through: plan.start }),
     standings: List.filled(plan.stations.size, Standing.sound),
   }
@@ -204,13 +208,15 @@ fn Coordinator.assess(self, now: Second, index: Int) -> Candidate {
   contact = @contacts[index]
   missing = @plan.need.seconds() - @ledger.usable_seconds(index)
   forecast = contact.forecast(now, @team.arrival, @team.received_through, missing)
+  is_still_gathering = forecast.finish > contact.received_through
+  sky = @skies[index]
   standing: Standing = if contact.is_silent(now, @plan.patience) {
     :silent
   } else if forecast.finish > @plan.turnaround {
     :too_late
   } else if forecast.finish > forecast.battery_end {
     :low_battery
-  } else if @skies[index].is_poor {
+  } else if sky.is_poor or (sky.is_blind and is_still_gathering) {
     :poor_sky
   } else {
     :sound
@@ -242,6 +248,19 @@ fn Coordinator.judge_skies(edit self) {
   }
 }
 
+// While the summit's reports are too far behind to judge by, a station's own can still condemn it.
+fn Coordinator.judge_outlooks(edit self) {
+  for i, edit sky in @skies {
+    contact = @contacts[i]
+    from = contact.received_through - @plan.patience
+    sky.is_blind = if sky.is_blind {
+      contact.outlook.clear_seconds(from) * 2 < @plan.patience
+    } else {
+      @team.received_through < from and contact.outlook.blind_seconds(from) * 2 > @plan.patience
+    }
+  }
+}
+
 // Returns whether each station should be on.
 fn Coordinator.choose_stations(edit self, now: Second, edit events: List<Event>) -> List<Bool> {
   claim result.size == @contacts.size
@@ -254,6 +273,7 @@ fn Coordinator.choose_stations(edit self, now: Second, edit events: List<Event>)
   if @first_call_at is not none { return List.filled(@contacts.size, false) }
 
   @judge_skies()
+  @judge_outlooks()
   done = goal.done_directions(@plan, @ledger)
   candidates = List.filled_by(@contacts.size, i => @assess(now, i))
   for i, candidate in candidates {

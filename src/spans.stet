@@ -32,6 +32,9 @@ pub fn Span.has(self, second: Second) -> Bool { @from <= second < @to }
 
 pub fn Span.seconds(self) -> Int { @to - @from }
 
+// The part from this second on, if there is one.
+pub fn Span.since(self, from: Second) -> Span? { between(max(@from, from), @to) }
+
 pub spec fn cover(spans: [Span], second: Int) -> Bool { spans.any(span => span.has(second)) }
 
 // They're in order of time, with a gap between any two.

@@ -436,3 +436,12 @@ test "a station that comes back from the snow costs no more time than a dead one
   hut = Site { radio_down: during(100, minute * 60), sky_blocked: during(0, minute * 60) }
   expect with_summit_unheard(until, hut).enough_at(with_reserves()) == 900
 }
+
+test "while the summit can't be heard, a station's sky is judged on its own reports" {
+  summit = Site { radio_down: during(590, 2200) }
+  expect standings(Site { sky_blocked: during(0, 1020) }, summit)
+    == [(782, :poor_sky), (1142, :sound)]
+
+  // This one should already have its minutes.
+  expect standings(Site { sky_blocked: during(900, 9000) }, summit).is_empty()
+}

@@ -1,0 +1,50 @@
+// What a station's own reports say about its sky. A second can't count without the summit's report,
+// but one in which the station had too few satellites never will.
+import ./receiver { Summary }
+import ./spans { Second, Span }
+
+pub type Outlook {
+  min_satellites: Int,
+  through: Second,
+  clear: List<Span> = [],  // When it recorded enough satellites, in order of time.
+  blind: List<Span> = [],  // When it recorded too few.
+}
+
+pub fn Outlook.new(min_satellites: Int, start: Second) -> Outlook {
+  Outlook { min_satellites, through: start }
+}
+
+// A summary has everything since the last one that came, so only what's beyond that is new.
+pub fn Outlook.add(edit self, summary: Summary) {
+  for observation in summary.observations {
+    fresh = observation.span.since(@through) else continue
+    edit kind = if observation.satellites.count_ones() >= @min_satellites { @clear } else { @blind }
+    if edit kind.last() is some(last) and last.to == fresh.from {
+      last = Span { from: last.from, to: fresh.to }
+    } else {
+      kind.push(fresh)
+    }
+  }
+
+  @through = max(@through, summary.through)
+}
+
+pub fn Outlook.clear_seconds(self, from: Second) -> Int { seconds_since(@clear, from) }
+
+pub fn Outlook.blind_seconds(self, from: Second) -> Int { seconds_since(@blind, from) }
+
+fn seconds_since(stretches: [Span], from: Second) -> Int {
+  stretches.sum(span => span.since(from)?.seconds() else 0)
+}
+
+// When it has this many clear seconds since `from`, if its sky is clear from `unknown_from` on.
+pub fn Outlook.finish(self, from: Second, seconds: Int, unknown_from: Second) -> Second {
+  var missing = seconds
+  for span in @clear {
+    part = span.since(from) else continue
+    if part.seconds() >= missing { return part.from + missing }
+    missing -= part.seconds()
+  }
+
+  unknown_from + missing
+}
