@@ -445,3 +445,10 @@ test "while the summit can't be heard, a station's sky is judged on its own repo
   // This one should already have its minutes.
   expect standings(Site { sky_blocked: during(900, 9000) }, summit).is_empty()
 }
+
+test "no reserve is woken to pair with a summit receiver that has given out" {
+  summit = each(Site { battery_minutes: 2 }, Site { fails_at: at(700) })
+  stations = [Site {}, Site { fails_at: at(800) }, Site {}, Site {}]
+  day = play(with_reserves(), Conditions { summit, stations })
+  expect day.battery_used()[2..] == [0, 0] and day.time_of(:called(:turn_around)) == 2400
+}
