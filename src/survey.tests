@@ -452,3 +452,24 @@ test "no reserve is woken to pair with a summit receiver that has given out" {
   day = play(with_reserves(), Conditions { summit, stations })
   expect day.battery_used()[2..] == [0, 0] and day.time_of(:called(:turn_around)) == 2400
 }
+
+type Lifetime = Int where 0 <= it <= 6
+
+test "a reserve is woken only while the summit can still record" (
+  minutes: Lifetime,
+  is_flat: Bool,
+  hut_breaks: When,
+  sites: [Troubles; 4],
+) {
+  set_time_limit(120s)
+  end = 600 + minutes * 60
+  summit = if is_flat { Site { battery_minutes: u32(minutes) } } else { Site { fails_at: at(end) } }
+  var stations = sites.map(each => site_with(each))
+  stations[1].fails_at = at(hut_breaks * 60)
+  day = play(with_reserves(), Conditions { summit, stations })
+
+  // The climbers say so when they're next asked.
+  for (now, event) in day.news {
+    if event is :woken(2 | 3, _) { expect now < end + 22 }
+  }
+}
