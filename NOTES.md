@@ -28,4 +28,4 @@
 - A reserve that goes silent is left on, since it may be only its radio. One in other trouble runs only while there are too few directions, and no sound station lies in its own.
 - The turnaround message is also sent if "you can leave" hasn't been confirmed by then, and it wins a tie. All receivers stop by themselves at the turnaround.
 - After the first call, stations have `collect_minutes` to send the rest. Climbers who don't answer are called until `collect_minutes` after the turnaround. Summaries that come in that time count, so a survey that was turned around can still succeed.
-- If the summit's receiver fails, the climbers still answer, and are turned around at the usual time.
+- If the summit's receiver dies or runs flat, the climbers say so. No reserve is woken after that, and they're turned around at the usual time.

@@ -212,7 +212,7 @@ fn Coordinator.assess(self, now: Second, index: Int) -> Candidate {
   sky = @skies[index]
   standing: Standing = if contact.is_silent(now, @plan.patience) {
     :silent
-  } else if forecast.finish > @plan.turnaround {
+  } else if forecast.finish > @team.recording_end {
     :too_late
   } else if forecast.finish > forecast.battery_end {
     :low_battery

@@ -15,6 +15,7 @@ pub data Summary {
   through: Second,
   battery_left: Int,
   warm_at: Second? = none,  // If it's on, when it was or will be ready to record.
+  is_final: Bool = false,   // It has died or run flat, and will never save anything more.
 }
 
 pub type Receiver {
@@ -156,5 +157,6 @@ pub fn Receiver.summary(self) -> Summary {
     through: @saved_through,
     battery_left: @battery_left,
     warm_at: if @is_on() { @now - @seconds_on + @warmup } else { none },
+    is_final: @has_failed() or (@battery_left == 0 and @unsaved.is_empty()),
   }
 }

@@ -65,6 +65,18 @@ test "a flat battery ends the recording" {
     and receiver.summary().battery_left == 0
 }
 
+test "a summary is final once nothing more can be saved" {
+  (site, final_at) =
+    each((Site { fails_at: Moment.from_seconds(750) }, 750), (Site { battery_minutes: 3 }, 780))
+
+  var receiver = at_station(station("Col", :n), site, 0)
+  receiver.record(Span { from: 610, to: 1200 })
+  receiver.run_until(final_at - 1)
+  expect not receiver.summary().is_final
+  receiver.run_until(final_at)
+  expect receiver.summary().is_final
+}
+
 test "a pause within one minute isn't recorded over" {
   var receiver = at_summit(Site {}, 600)
   receiver.record(Span { from: 600, to: 610 })

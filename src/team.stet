@@ -7,17 +7,26 @@ pub type Team {
   pub readonly last_call: Call? = none,
   pub readonly has_left: Bool = false,  // They've confirmed a call, and sent their last summary.
   pub readonly received_through: Second,
-  pub readonly arrival: Second,  // As they last expected it.
+  pub readonly arrival: Second,        // As they last expected it.
+  pub readonly recording_end: Second,  // The turnaround, unless their receiver gave out before it.
   latest_reply: Second,
   next_poll: Second,
 }
 
 pub fn Team.new(start: Second, arrival: Second, turnaround: Second) -> Team {
-  Team { turnaround, received_through: start, arrival, latest_reply: start, next_poll: start }
+  Team {
+    turnaround,
+    received_through: start,
+    arrival,
+    recording_end: turnaround,
+    latest_reply: start,
+    next_poll: start,
+  }
 }
 
 pub fn Team.hear(edit self, reply: TeamReply) {
   @received_through = max(@received_through, reply.summary.through)
+  if reply.summary.is_final { @recording_end = min(@recording_end, reply.summary.through) }
   if reply.has_heard_call { @has_left = true }
   if reply.summary.sent_at > @latest_reply {
     @latest_reply = reply.summary.sent_at
