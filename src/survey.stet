@@ -54,6 +54,10 @@ fn coordinate(edit coordinator: Coordinator, announce: fn(Second, Event)) -> Sec
     node is :coordinator and last Coordinator.step(_, time, _) returned _ and alarm == time + 1
   }
 
+  // It goes on until the coordinator has finished, unless it's canceled.
+  claim (last Coordinator.step returned decided and decided.is_last)
+    or last air.listen returned none
+
   var heard = air.Heard { now: coordinator.plan.start, messages: [] }
   loop {
     now = heard.now
@@ -87,6 +91,12 @@ fn play_station(plan: Plan, mountain: Conditions, index: Int) -> Receiver {
       and answer.station == index
       and last Receiver.summary returned summary
       and answer.summary == summary
+  }
+
+  // It drops data from its summaries only on the word of an order that it has just heard.
+  claim before Receiver.mark_delivered(_, through) {
+    last air.listen returned some(latest)
+      and latest.messages.any(each => each is :order(given) and given.received_through == through)
   }
 
   var device = receiver.at_station(plan.stations[index], mountain.stations[index], plan.start)
@@ -135,6 +145,17 @@ fn play_climbers(plan: Plan, mountain: Conditions) -> Receiver {
       and latest.messages.any(
         each => each is :team_poll(asked) and asked.received_through == through
       )
+  }
+
+  // They confirm just when they've stopped, and stop only for a call. A confirmation that came too
+  // soon would cancel the turnaround.
+  claim before Air.send(_, _, sent) {
+    sent is :team_reply(answer) and answer.has_heard_call == (Receiver.stop called)
+  }
+
+  claim before Receiver.stop(_) {
+    last air.listen returned some(latest)
+      and latest.messages.any(each => each is :team_poll(asked) and asked.call is not none)
   }
 
   var device = receiver.at_summit(mountain.summit, plan.start), has_heard_call = false
