@@ -133,3 +133,11 @@ test "a station that has its minutes isn't reported to be in trouble" {
   expect coordinator.step(1100, [from_team(900), from_station(1, 1, 700)]).events
     == [:reassessed(1, :sound), :stopped(0)]
 }
+
+test "with no word from the summit, a station's own sky is poor or clear by the same half" {
+  (blind_to, to) = each((690, 780), (691, 780), (720, 809), (720, 810))
+  var coordinator = with_two_stations()
+  _ = coordinator.step(781, [after_snow(blind_to, 780)])
+  if to > 780 { _ = coordinator.step(811, [after_snow(blind_to, to)]) }
+  expect coordinator.standings[0] == if to - blind_to == 90 { Standing.sound } else { :poor_sky }
+}
