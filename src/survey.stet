@@ -93,10 +93,20 @@ fn play_station(plan: Plan, mountain: Conditions, index: Int) -> Receiver {
       and answer.summary == summary
   }
 
-  // It drops data from its summaries only on the word of an order that it has just heard.
+  // It drops data from its summaries, starts or stops only for an order that it has just heard.
   claim before Receiver.mark_delivered(_, through) {
     last air.listen returned some(latest)
       and latest.messages.any(each => each is :order(given) and given.received_through == through)
+  }
+
+  claim before Receiver.record(_, window) {
+    last air.listen returned some(latest)
+      and latest.messages.any(each => each is :order(given) and given.window == window)
+  }
+
+  claim before Receiver.stop(_) {
+    last air.listen returned some(latest)
+      and latest.messages.any(each => each is :order(given) and given.window is none)
   }
 
   var device = receiver.at_station(plan.stations[index], mountain.stations[index], plan.start)
