@@ -4,6 +4,10 @@
 - **What are "different directions"?** Each station is given one of eight compass points, as seen from the summit, and any two points are different, even neighbors such as N and NE.
 - **Must the stations overlap with each other?** No. Each is paired with the summit alone, and its minutes needn't be in one piece.
 - **What is "safely recorded"?** Saved on the receiver's card, and described in a summary that has reached the coordinator.
+- **Should rule 4 outlast a signal, or output that can't be written?** Today either one ends the survey at once, with no call to the climbers. It could run on to the turnaround, and print the calls to standard error.
+- **Has a station failed if it wastes half of its time, or less?** Today it's counted on until it can't finish, and by then no fresh reserve can either. So with 32 minutes on top for 20, one that loses two minutes in five fails the survey while the reserves sleep. Forecasting from its recent pace would wake one sooner, and cost more battery.
+- **Should the climbers come down early once there can't be enough,** as when their receiver has died? Today there's a warning, but they wait for the turnaround, and the stations that are on keep running.
+- **Should `collect_minutes` also limit how long the turnaround is repeated?** Today it does, so with 0 the survey ends as the message is sent, and it's never confirmed. The climbers could have a limit of their own.
 
 ## Rules that must always hold
 1. A second counts only if the summit and the station both recorded enough of the same satellites in it.
@@ -28,4 +32,5 @@
 - A reserve that goes silent is left on, since it may be only its radio. One in other trouble runs only while there are too few directions, and no sound station lies in its own.
 - The turnaround message is also sent if "you can leave" hasn't been confirmed by then, and it wins a tie. All receivers stop by themselves at the turnaround.
 - After the first call, stations have `collect_minutes` to send the rest. Climbers who don't answer are called until `collect_minutes` after the turnaround. Summaries that come in that time count, so a survey that was turned around can still succeed.
+- The battery used is as of the end of the survey. A station that never heard its order to stop goes on using more.
 - If the summit's receiver dies or runs flat, the climbers say so. No reserve is woken after that, and they're turned around at the usual time.

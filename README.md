@@ -43,7 +43,8 @@ The proofs are about one step of one task at a time, and cover the steps that do
 
 **The climbers**
 - Success means the stated number of different directions, each with a station that has its minutes.
-- The coordinator never says "you can leave" without success, or "turn around" early. Until the climbers confirm a call, it sends the first in the step in which it has success before the turnaround time, and the second in its first step from that time on, whatever has been collected. It doesn't finish before they've confirmed or the turnaround has been sent.
+- The coordinator never says "you can leave" without success, or "turn around" early. Until the climbers confirm a call, it sends the first in the step in which it has success before the turnaround time, and the second in its first step from that time on, whatever has been collected. Unless it's interrupted, it doesn't finish before they've confirmed or the turnaround has been sent.
+- The climbers stop their receiver early only for a call. Their replies confirm a call just when they've stopped for one.
 - Each step's call and orders are handed to the radio, addressed to those that they're for, and the alarm is set for the next second.
 
 **The stations**
@@ -52,11 +53,11 @@ These take each station's standing (sound, silent and so on) and its expected fi
 - After every step, the stations that are meant to be on are exactly those that the rules in NOTES.md call for. None is, in a direction that has its minutes, or once the climbers have been called or can't arrive in time.
 - Otherwise, they either cover enough directions with finished or sound stations, or cover every direction that has a sound one.
 - A reserve is woken only if there would be too few directions without it, and its own would be one of those missing. It's never one that's judged to be silent or unable to finish.
-- A change of orders is sent in the same step, with a higher number, unless the station has already confirmed that number. A station keeps to the highest-numbered order that it's given, and an overtaken reply doesn't undo a confirmation or replace a newer battery reading.
+- A change of orders is sent in the same step, with a higher number, unless the station has already confirmed that number. A station takes up or drops a recording window only for an order that it has just heard, and keeps to the highest-numbered one. An overtaken reply doesn't undo a confirmation or replace a newer battery reading.
 
 ## What's only tested
-- Judging which stations are sound and when each would finish, and having stations warm in time.
-- Repeating calls and orders, how long the coordinator waits at the end, and that the climbers stop and confirm when they're called.
+- Judging which stations are sound and when each would finish, and having stations warm in time. So it's only tested that a failure is noticed while a reserve can still help, and that none is woken after the summit's receiver has given out.
+- Repeating calls and orders, how long the coordinator waits at the end, and that the climbers do stop when they're called.
 - That the clock wakes the coordinator in every second, that the radio changes no message, and that the stations and climbers act on each one that they hear. So it's only tested from end to end that the listed spans really are on both receivers' cards and that none is lost, on generated days of lost messages, snow, cold batteries and failures.
 - That the order in which the tasks run changes nothing.
 - Reading the files, the news, the printed results, the exit code, and the simulated sky and batteries.
