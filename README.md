@@ -44,7 +44,7 @@ The proofs are about one step of one task at a time, and cover the steps that do
 **The climbers**
 - Success means the stated number of different directions, each with a station that has its minutes.
 - The coordinator never says "you can leave" without success, or "turn around" early. Until the climbers confirm a call, it sends the first in the step in which it has success before the turnaround time, and the second in its first step from that time on, whatever has been collected. Unless it's interrupted, it doesn't finish before they've confirmed or the turnaround has been sent.
-- The climbers stop their receiver early only for a call. Their replies confirm a call just when they've stopped for one.
+- The climbers' replies confirm a call only once they've heard one and stopped their receiver, and always do from then on.
 - Each step's call and orders are handed to the radio, addressed to those that they're for, and the alarm is set for the next second.
 
 **The stations**
