@@ -1,4 +1,5 @@
 import ./conditions { Climbers, Period, Site }
+import ./goal
 import ./roster
 import ./samples { plan_for, station }
 import ./spans { Span }
@@ -471,5 +472,40 @@ test "a reserve is woken only while the summit can still record" (
   // The climbers say so when they're next asked.
   for (now, event) in day.news {
     if event is :woken(2 | 3, _) { expect now < end + 22 }
+  }
+}
+
+// From `from` on, the sky is blocked for the last `lost` seconds of every `period`.
+fn showery(from: Second, period: Int, lost: Int) -> Site {
+  var site = Site {}
+  for i in 1..=(2400 - from) / period {
+    site.sky_blocked += during(from + i * period - lost, from + i * period)
+  }
+
+  site
+}
+
+type Shower = Int where 1 <= it <= 45
+type Deadline = Int where 1450 <= it <= 1800
+type Charge = u32 where 11 <= it <= 24
+
+test "a station that loses a steady share of its time can't fail a day that a reserve could save" (
+  least: Shower,
+  are_long: Bool,
+  turnaround: Deadline,
+  battery_minutes: Charge,
+  is_reserve: Bool,
+) {
+  set_time_limit(120s)
+  var plan = Plan { ..with_reserves(), turnaround }
+  plan.need.minutes = 10
+  plan.stations[1] = plans.Station { ..station("Hut", :s), battery_minutes, is_reserve }
+  period = if are_long { 180 } else { 60 }
+  for lost in least..period by period / 4 {
+    hut = showery(600, period, lost)
+    day = play(plan, Conditions { stations: [Site {}, hut, Site {}, Site {}] })
+
+    // Its pace is known at 782 s, and a reserve that's woken then has its minutes by 1,443 s.
+    expect goal.is_met(plan, day.outcome.ledger)
   }
 }
