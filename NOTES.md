@@ -1,11 +1,7 @@
 # Notes
 
 ## Open questions
-- **What are "different directions"?** Each station is given one of eight compass points, as seen from the summit, and any two points are different, even neighbors such as N and NE.
-- **Must the stations overlap with each other?** No. Each is paired with the summit alone, and its minutes needn't be in one piece.
-- **What is "safely recorded"?** Saved on the receiver's card, and described in a summary that has reached the coordinator.
 - **Should rule 4 outlast a signal, or output that can't be written?** Today either one ends the survey at once, with no call to the climbers. It could run on to the turnaround, and print the calls to standard error.
-- **Has a station failed if it wastes half of its time, or less?** Today it's counted on until it can't finish, and by then no fresh reserve can either. So with 32 minutes on top for 20, one that loses two minutes in five fails the survey while the reserves sleep. Forecasting from its recent pace would wake one sooner, and cost more battery.
 - **Should the climbers come down early once there can't be enough,** as when their receiver has died? Today there's a warning, but they wait for the turnaround, and the stations that are on keep running.
 - **Should `collect_minutes` also limit how long the turnaround is repeated?** Today it does, so with 0 the survey ends as the message is sent, and it's never confirmed. The climbers could have a limit of their own.
 
@@ -14,11 +10,14 @@
 2. No second counts twice, and none is lost, however reports overlap, repeat or overtake each other.
 3. We're told that there's enough only when the stated number of stations, in different directions, each have their minutes, and then we're told at once.
 4. Unless we've confirmed that we're leaving, the turnaround message is sent at the turnaround time, however little has been collected.
-5. When a station fails and too few directions are left, a reserve that can help is woken.
+5. When a station fails or is slow, and too few directions are left, a reserve that can help is woken.
 6. No battery is spent on a direction that already has its minutes, or on a reserve that isn't needed.
 7. Every span that we're told to process really is on both receivers' cards.
 
 ## Other rules
+- Any two of the eight compass points are different directions, even neighbors such as N and NE.
+- Each station is paired with the summit alone, and its minutes needn't be in one piece.
+- Data is safely recorded once it's saved on the receiver's card, and described in a summary that has reached the coordinator.
 - A plan is refused if it couldn't work on a perfect day: its minutes don't fit before the turnaround, too few directions have a station with the battery and the time to finish, or a main station can't be warm by the arrival. Whether the sky has that many satellites isn't checked.
 - A span includes its first time and not its last. Only pairs with the summit are listed. Those that fall short are listed apart, and those with nothing are left out.
 - If two reports of one receiver differ about a second, it recorded the satellites of both.
@@ -28,6 +27,9 @@
 - A station isn't counted on if it's silent for `patience_minutes`, wasted over half of the last `patience_minutes` while the summit had enough satellites, or can't finish on its battery or by the turnaround. Seconds that it hasn't reported yet are taken to be good, and so are those in which it had enough satellites and that the summit hasn't reported yet.
 - A station with a poor sky is trusted again once half of the last `patience_minutes` count. Sleep, warming up and the summit's own bad sky don't clear it.
 - While the summit's reports are over `patience_minutes` behind a station's, a station that still needs minutes is judged in the same way on its own satellites alone.
+- A station's pace is the share that counted of its latest `patience_minutes` of chances, and is perfect until it has had that many. A chance is a second, reported by both, in which it recorded and the summit had enough satellites.
+- A station is slow if at its pace it wouldn't have its minutes by the turnaround, or before its battery gives out. The pace applies to the seconds that it hasn't reported yet. It then isn't counted on until its pace is perfect again. The news gives any other reason first.
+- Slowness only ever wakes another reserve. The slow station itself runs just when it would if it were counted on, with the others judged as they are.
 - A reserve is woken only if too few directions can be counted on, and only if it could finish. The one that would finish first is chosen. It goes back to sleep when enough others are level with it or ahead, allowing for any warm-up that they say they still need.
 - A reserve that goes silent is left on, since it may be only its radio. One in other trouble runs only while there are too few directions, and no sound station lies in its own.
 - The turnaround message is also sent if "you can leave" hasn't been confirmed by then, and it wins a tie. All receivers stop by themselves at the turnaround.

@@ -18,8 +18,10 @@ See [examples/plan.json](examples/plan.json). Times are RFC 3339, and are printe
 | `start`, `arrival`, `turnaround` | When the coordinator comes on the air, when the summit receiver should begin recording, and when the climbers must come down |
 | `need` | How many `stations` in different directions must each have how many `minutes`, with at least how many `satellites` shared with the summit |
 | `stations` | Each has a `name`, a `direction` (N, NE, E, SE, S, SW, W or NW) and `battery_minutes`. It may have `warmup_minutes` (2) and `reserve` (false) |
-| `patience_minutes` (5) | How long a station may be silent before it's no longer counted on |
+| `patience_minutes` (5) | How long a station may be silent before it's no longer counted on, and how much of its recording its sky and pace are judged by |
 | `collect_minutes` (15) | How long to wait for late summaries at the end |
+
+A reserve is also woken for a station that wouldn't finish at its recent pace. Pace is a guess: trouble that starts late can still fail a tight day.
 
 ## The conditions
 This optional file says what goes wrong, which the coordinator learns only by radio. See [examples/storm.json](examples/storm.json). `climbers` has their real `arrival`, and `known_at`, the time from which they know it. `summit`, and each of `stations` by name, may have these:
@@ -52,11 +54,11 @@ The proofs are about one step of one task at a time, and cover the steps that do
 These take each station's standing (sound, silent and so on) and its expected finish as given. Judging those is only tested.
 - After every step, the stations that are meant to be on are exactly those that the rules in NOTES.md call for. None is, in a direction that has its minutes, or once the climbers have been called or can't arrive in time.
 - Otherwise, they either cover enough directions with finished or sound stations, or cover every direction that has a sound one.
-- A reserve is woken only if there would be too few directions without it, and its own would be one of those missing. It's never one that's judged to be silent or unable to finish.
+- A reserve is woken only if there would be too few directions without it, and its own would be one of those missing. It's never one that's judged to be silent, or unable to finish even at a perfect pace. A slow reserve is woken just when it would be if it were sound, so another may be woken beside it.
 - A change of orders is sent in the same step, with a higher number, unless the station has already confirmed that number. A station takes up or drops a recording window only for an order that it has just heard, and keeps to the highest-numbered one. An overtaken reply doesn't undo a confirmation or replace a newer battery reading.
 
 ## What's only tested
-- Judging which stations are sound and when each would finish, and having stations warm in time. So it's only tested that a failure is noticed while a reserve can still help, and that none is woken after the summit's receiver has given out.
+- Judging which stations are sound or slow and when each would finish, and having stations warm in time. So it's only tested that a failure is noticed while a reserve can still help, and that none is woken after the summit's receiver has given out.
 - Repeating calls and orders, how long the coordinator waits at the end, and that the climbers do stop when they're called.
 - That the clock wakes the coordinator in every second, that the radio changes no message, and that the stations and climbers act on each one that they hear. So it's only tested from end to end that the listed spans really are on both receivers' cards and that none is lost, on generated days of lost messages, snow, cold batteries and failures.
 - That the order in which the tasks run changes nothing.

@@ -2,6 +2,7 @@
 // far it can be counted on.
 import ./messages { Order, StationReply, poll_interval }
 import ./outlook { Outlook }
+import ./pace { Pace }
 import ./plans { Station }
 import ./spans { Second, Span }
 
@@ -97,6 +98,21 @@ pub fn Contact.forecast(
     finish: @outlook.finish(max(arrival, summit_through), missing, unknown_from),
     battery_end: max(powered_at, @battery_read_at) + @battery_left,
   }
+}
+
+// The same, if the seconds that it has yet to report go at this pace. It's none if it would never
+// finish.
+pub fn Contact.forecast_at(
+  self,
+  pace: Pace,
+  now: Second,
+  arrival: Second,
+  summit_through: Second,
+  missing: Int,
+) -> Forecast? {
+  in_hand = @outlook.clear_seconds(max(arrival, summit_through))
+  time = if missing <= in_hand { missing } else { in_hand + (try pace.time_for(missing - in_hand)) }
+  @forecast(now, arrival, summit_through, time)
 }
 
 // Returns the message that's due now, if any.

@@ -5,6 +5,7 @@ import ./contact { Contact }
 import ./goal
 import ./messages { Call, Message, Node, Order, TeamPoll }
 import ./overlap { Ledger, Satellites, observed }
+import ./pace { Pace }
 import ./plans { Direction, Plan }
 import ./roster { Candidate, Standing }
 import ./spans { Second, Span }
@@ -34,6 +35,8 @@ pub data Step {
 
 type Sky {
   judged_through: Second,
+  pace: Pace,
+  is_slow: Bool = false,
   is_poor: Bool = false,   // By what it shares with the summit.
   is_blind: Bool = false,  // By its own reports alone.
 }
@@ -74,7 +77,10 @@ pub fn Coordinator.new(plan: Plan) -> Coordinator {
     ledger: Ledger(plan.stations.size, plan.need.satellites),
     team: Team(plan.start, plan.arrival, plan.turnaround),
     contacts: plan.stations.map(station => Contact(station, plan.need.satellites, plan.start)),
-    skies: List.filled(plan.stations.size, Sky { judged_through: plan.start }),
+    skies: List.filled(plan.stations.size, Sky {
+      judged_through: plan.start,
+      pace: Pace(plan.patience, plan.start),
+    }),
     standings: List.filled(plan.stations.size, Standing.sound),
   }
 }
@@ -206,7 +212,7 @@ fn Coordinator.call_team(edit self, now: Second, edit events: List<Event>) -> Te
 
 fn Coordinator.assess(self, now: Second, index: Int) -> Candidate {
   contact = @contacts[index]
-  missing = @plan.need.seconds() - @ledger.usable_seconds(index)
+  missing = goal.missing_seconds(@plan, @ledger, index)
   forecast = contact.forecast(now, @team.arrival, @team.received_through, missing)
   is_still_gathering = forecast.finish > contact.received_through
   sky = @skies[index]
@@ -218,6 +224,8 @@ fn Coordinator.assess(self, now: Second, index: Int) -> Candidate {
     :low_battery
   } else if sky.is_poor or (sky.is_blind and is_still_gathering) {
     :poor_sky
+  } else if sky.is_slow {
+    :slow
   } else {
     :sound
   }
@@ -261,6 +269,23 @@ fn Coordinator.judge_outlooks(edit self) {
   }
 }
 
+// A station is slow if it couldn't finish at its pace, and stays so until its pace is perfect.
+fn Coordinator.judge_paces(edit self, now: Second) {
+  for i, edit sky in @skies {
+    contact = @contacts[i]
+    sky.pace.catch_up(@ledger, i, min(contact.received_through, @team.received_through))
+    if sky.pace.is_perfect() {
+      sky.is_slow = false
+    } else if not sky.is_slow {
+      missing = goal.missing_seconds(@plan, @ledger, i)
+      forecast = contact.forecast_at(sky.pace, now, @team.arrival, @team.received_through, missing)
+      would_finish =
+        forecast is some(times) and times.finish <= min(@plan.turnaround, times.battery_end)
+      sky.is_slow = not would_finish
+    }
+  }
+}
+
 // Returns whether each station should be on.
 fn Coordinator.choose_stations(edit self, now: Second, edit events: List<Event>) -> List<Bool> {
   claim result.size == @contacts.size
@@ -274,6 +299,7 @@ fn Coordinator.choose_stations(edit self, now: Second, edit events: List<Event>)
 
   @judge_skies()
   @judge_outlooks()
+  @judge_paces(now)
   done = goal.done_directions(@plan, @ledger)
   candidates = List.filled_by(@contacts.size, i => @assess(now, i))
   for i, candidate in candidates {

@@ -141,3 +141,31 @@ test "with no word from the summit, a station's own sky is poor or clear by the 
   if to > 780 { _ = coordinator.step(811, [after_snow(blind_to, to)]) }
   expect coordinator.standings[0] == if to - blind_to == 90 { Standing.sound } else { :poor_sky }
 }
+
+// How the first station is judged when a third of its first three minutes was lost.
+fn standing_after_shower(turnaround: Second, station_through: Second = 780) -> Standing {
+  var coordinator = Coordinator(Plan { ..plan_for([station("Col", :n)]), turnaround })
+  _ = coordinator.step(0, [])
+  _ = coordinator.step(station_through + 1, [from_team(780), after_snow(660, station_through)])
+  coordinator.standings[0]
+}
+
+test "a station is slow if it would finish a second late at its pace" {
+  // It lacks 180 s, which take 270 s.
+  expect standing_after_shower(1050) == :sound and standing_after_shower(1049) == :slow
+  expect standing_after_shower(959) == :too_late
+}
+
+test "its clear seconds that the summit has yet to report aren't slowed by its pace" {
+  expect standing_after_shower(1020, 840) == :sound and standing_after_shower(1019, 840) == :slow
+}
+
+test "a station stays slow until its pace is perfect, though it could finish before then" {
+  var coordinator = with_two_stations()
+  _ = coordinator.step(782, [from_team(780), after_snow(780, 781)])
+  expect coordinator.standings[0] == :poor_sky
+  _ = coordinator.step(960, [from_team(959), after_snow(780, 959)])
+  expect coordinator.standings[0] == :slow
+  _ = coordinator.step(961, [from_team(960), after_snow(780, 960)])
+  expect coordinator.standings[0] == :sound
+}

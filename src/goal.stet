@@ -6,6 +6,10 @@ pub fn has_minutes(plan: Plan, ledger: Ledger, station: Int) -> Bool {
   ledger.usable_seconds(station) >= plan.need.seconds()
 }
 
+pub fn missing_seconds(plan: Plan, ledger: Ledger, station: Int) -> Int {
+  plan.need.seconds() - ledger.usable_seconds(station)
+}
+
 // Some station in this direction has the stated minutes.
 pub spec fn is_done(plan: Plan, ledger: Ledger, direction: Direction) -> Bool {
   any i in 0..plan.stations.size {

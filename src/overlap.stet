@@ -210,15 +210,22 @@ pub fn Ledger.usable_seconds_in(self, station: Int, span: Span) -> Int {
   usable
 }
 
-// How many of these seconds the station recorded in vain, though the summit had enough satellites.
+pub fn Ledger.counts(self, station: Int, second: Second) -> Bool {
+  @pairs[station].usable.has(second)
+}
+
+// The station recorded in this second, and the summit had enough satellites.
+pub fn Ledger.is_chance(self, station: Int, second: Second) -> Bool {
+  @pairs[station].track.has(second)
+    and @summit.get(second) is some(in_view)
+    and in_view.count_ones() >= @min_satellites
+}
+
+// How many of these seconds were chances that didn't count.
 pub fn Ledger.wasted_seconds(self, station: Int, span: Span) -> Int {
-  pair = @pairs[station]
   var wasted = 0
   for second in span.from..span.to {
-    if pair.usable.has(second) or not pair.track.has(second) { continue }
-    if @summit.get(second) is some(in_view) and in_view.count_ones() >= @min_satellites {
-      wasted += 1
-    }
+    if not @counts(station, second) and @is_chance(station, second) { wasted += 1 }
   }
 
   wasted

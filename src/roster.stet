@@ -11,6 +11,7 @@ pub table Standing | description: Str {
   poor_sky         | "shares too few satellites with the summit"
   low_battery      | "hasn't the battery to get its minutes"
   too_late         | "can't get its minutes before the turnaround"
+  slow             | "is gathering too slowly"
 }
 
 pub data Candidate {
@@ -74,24 +75,25 @@ pub fn choose(candidates: [Candidate], done: [Direction], needed: Int) -> Roster
     }
   }
 
-  var covered = Set.of(done), is_counted_on = List.filled(candidates.size, false)
+  var covered = Set.of(done)
+  var has_place = List.filled(candidates.size, false)  // It's counted on, or would be if sound.
   for rank, i in ranking {
     // `covered` is what's done or counted on, and until it's enough, it has every sound direction
     // so far.
     invariant every direction in done { covered.has(direction) }
-    invariant every direction in covered { is_covered(direction, candidates, done, is_counted_on) }
+    invariant every direction in covered { is_covered(direction, candidates, done, has_place) }
     invariant covered.size >= needed or every earlier in ranking[..rank] {
       if candidates[earlier].standing is :sound { covered.has(candidates[earlier].direction) }
     }
 
     invariant every j in 0..candidates.size {
-      if is_counted_on[j] {
+      if has_place[j] and candidates[j].standing is :sound {
         covered.size <= needed and covered.has(candidates[j].direction)
       }
     }
 
     invariant every j in 0..candidates.size {
-      if is_counted_on[j] {
+      if has_place[j] and candidates[j].standing is :sound {
         every direction: Direction {
           if is_taken(direction, candidates, done, j) { covered.has(direction) }
         }
@@ -99,9 +101,9 @@ pub fn choose(candidates: [Candidate], done: [Direction], needed: Int) -> Roster
     }
 
     // Only the stations so far have been decided.
-    invariant every later in ranking[rank..] { not is_counted_on[later] }
+    invariant every later in ranking[rank..] { not has_place[later] }
     invariant every earlier in ranking[..rank] {
-      is_counted_on[earlier] == is_needed(candidates, done, needed, earlier)
+      has_place[earlier] == is_needed(candidates, done, needed, earlier)
     }
 
     // So until then it has just the directions that are taken before this station.
@@ -115,8 +117,9 @@ pub fn choose(candidates: [Candidate], done: [Direction], needed: Int) -> Roster
       Direction.all.filter(direction => is_taken(direction, candidates, done, i)),
     )
     candidate = candidates[i]
-    if covered.size < needed and candidate.standing is :sound and covered.add(candidate.direction) {
-      is_counted_on[i] = true
+    if covered.size < needed and not covered.has(candidate.direction) {
+      has_place[i] = true
+      if candidate.standing is :sound { covered.add(candidate.direction) }
     }
   }
 
@@ -133,7 +136,7 @@ pub fn choose(candidates: [Candidate], done: [Direction], needed: Int) -> Roster
   should_be_on = List.filled_by(candidates.size, i => {
     candidate = candidates[i]
     is_gap = is_short and not covered.has(candidate.direction)
-    not done.has(candidate.direction) and (is_counted_on[i] or is_worth_running(candidate, is_gap))
+    not done.has(candidate.direction) and is_worth_running(candidate, has_place[i], is_gap)
   })
 
   prove every direction in covered { is_covered(direction, candidates, done, should_be_on) }
@@ -144,7 +147,7 @@ pub fn choose(candidates: [Candidate], done: [Direction], needed: Int) -> Roster
   )
   prove every i in 0..candidates.size { should_be_on[i] == should_run(candidates, done, needed, i) }
   prove every i, candidate in candidates {
-    if candidate.is_reserve and not candidate.is_on and should_be_on[i] {
+    if candidate.is_sleeping_reserve() and candidate.standing is not :slow and should_be_on[i] {
       not is_covered(candidate.direction, candidates, done, should_be_on.with_item_at(i, false))
         and directions_covered(candidates, done, should_be_on.with_item_at(i, false)) < needed
     }
@@ -156,12 +159,12 @@ pub fn choose(candidates: [Candidate], done: [Direction], needed: Int) -> Roster
   Roster { should_be_on, is_short }
 }
 
-// Whether to run a station that isn't being counted on. `is_gap` says that there are too few
+// Whether to run a station whose direction lacks its minutes. `is_gap` says that there are too few
 // directions, and that this station's would be another.
-fn is_worth_running(candidate: Candidate, is_gap: Bool) -> Bool {
+fn is_worth_running(candidate: Candidate, has_place: Bool, is_gap: Bool) -> Bool {
   if not candidate.is_reserve { return true }
   match candidate.standing {
-    :sound => false
+    :sound | :slow => has_place
     :silent => candidate.is_on  // It may be only the radio that's down.
     :poor_sky => is_gap         // The sky may clear.
     :low_battery | :too_late => is_gap and candidate.is_on

@@ -95,3 +95,33 @@ test "a reserve in trouble doesn't run for a direction that a sound station cove
   troubled = Candidate { ..reserve(:n, is_on: each(false, true)), standing }
   expect chosen([primary(:n), primary(:s, :silent), troubled]) == [0, 1]
 }
+
+test "a slow reserve stays on beside the one that's woken for it, until that's ahead" {
+  slow = Candidate { ..reserve(:e, 1000, is_on: true), standing: :slow }
+  side = each(Direction.e, :w)
+  expect chosen([primary(:n), slow, reserve(side, 999)]) == [0, 1, 2]
+  expect chosen([primary(:n), slow, reserve(side, 1001, is_on: true)]) == [0, 1, 2]
+  expect chosen([primary(:n), slow, reserve(side, 999, is_on: true)]) == [0, 2]
+}
+
+test "one slow station doesn't push out another" {
+  slow = Candidate { ..reserve(:s, is_on: true), standing: :slow }
+  expect chosen([primary(:n), primary(:s, :slow), slow]) == [0, 1, 2]
+}
+
+test "a station's slowness stops nobody, and doesn't change whether it runs itself" (
+  candidates: List<Candidate>,
+  done: Direction?,
+  needed: Needed,
+) {
+  finished: List<Direction> = if done is some(direction) { [direction] } else { [] }
+  for i in 0..candidates.size {
+    var judged = copy candidates
+    judged[i].standing = :sound
+    if_sound = choose(judged, finished, needed).should_be_on
+    judged[i].standing = :slow
+    if_slow = choose(judged, finished, needed).should_be_on
+    expect if_slow[i] == if_sound[i]
+    for other, was_on in if_sound { expect if_slow[other] or not was_on }
+  }
+}

@@ -54,11 +54,10 @@ spec fn is_taken(
   }
 }
 
-// It's sound, and those that go before it leave too few directions, and don't take its own.
+// Those that go before it leave too few directions, and don't take its own.
 spec fn is_needed(candidates: [Candidate], done: [Direction], needed: Int, station: Int) -> Bool {
   candidate = candidates.get(station) else return false
-  candidate.standing is :sound
-    and not is_taken(candidate.direction, candidates, done, station)
+  not is_taken(candidate.direction, candidates, done, station)
     and Direction.all.count(direction => is_taken(direction, candidates, done, station)) < needed
 }
 
@@ -76,7 +75,7 @@ pub spec fn should_run(
   could_fill_gap = are_too_few(candidates, done, needed)
     and not is_within_reach(candidate.direction, candidates, done)
   match candidate.standing {
-    :sound => is_needed(candidates, done, needed, station)
+    :sound | :slow => is_needed(candidates, done, needed, station)
     :silent => candidate.is_on
     :poor_sky => could_fill_gap
     :low_battery | :too_late => could_fill_gap and candidate.is_on
@@ -96,7 +95,8 @@ pub spec fn covers_what_it_can(
 }
 
 // Each reserve that's woken could finish. Without it there would be too few directions, and its own
-// would be one of those missing.
+// would be one of those missing. A slow one has to be needed just as a sound one would, which
+// leaves out the reserves that are woken because it's slow.
 pub spec fn wakes_none_in_vain(
   candidates: [Candidate],
   done: [Direction],
@@ -105,9 +105,13 @@ pub spec fn wakes_none_in_vain(
 ) -> Bool {
   every i, candidate in candidates {
     if candidate.is_reserve and not candidate.is_on and marked.get(i) == true {
-      candidate.standing is :sound | :poor_sky
-        and not is_covered(candidate.direction, candidates, done, marked.with_item_at(i, false))
-        and directions_covered(candidates, done, marked.with_item_at(i, false)) < needed
+      if candidate.standing is :slow {
+        is_needed(candidates, done, needed, i)
+      } else {
+        candidate.standing is :sound | :poor_sky
+          and not is_covered(candidate.direction, candidates, done, marked.with_item_at(i, false))
+          and directions_covered(candidates, done, marked.with_item_at(i, false)) < needed
+      }
     }
   }
 }
