@@ -217,3 +217,91 @@ test "a station that's too slow for its battery is trusted at a perfect pace" wi
 
     """
 }
+
+test "the climbers are called down as soon as their receiver is known to be dead" with scenarios {
+  plan = northern_plan("07:15", "{glacier}, {moraine}")
+  result = run_day(plan, `{"summit": {"fails_at": "2027-05-23T06:05:30Z"}}`)
+  expect result.exit_code == 1 and result.stderr == ""
+  expect result.stdout == """
+    Needed: 20 min of at least 5 shared satellites with 1 station.
+    Arrival 2027-05-23T06:00:00Z, turnaround 2027-05-23T07:15:00Z.
+
+    05:50:00  Glacier (N): told to be recording by 06:00:00
+    06:05:00  Glacier 4m00s, summit reported to 06:04:00
+    06:05:42  TO THE CLIMBERS: your receiver has given out. Come down now.
+    06:05:42  Glacier (N): told to switch off
+    06:05:44  Climbers: confirmed, and on their way down
+
+    Not enough: 0 directions, with 1 needed.
+
+    Short of 20 min:
+      Summit + Glacier (N): 5m00s
+        2027-05-23T06:00:00Z to 2027-05-23T06:05:00Z  5m00s
+
+    Battery used:
+      Glacier (N): 7m43s
+      Moraine (N): 0m00s
+
+    """
+}
+
+test "the turnaround replaces an unconfirmed call about a dead receiver" with scenarios {
+  day = `{"summit": {"fails_at": "2027-05-23T06:05:30Z", "radio_down": [`
+    + `{"from": "2027-05-23T06:05:42Z", "to": "2027-05-23T06:33:10Z"}]}}`
+  result = run_day(northern_plan("06:32", "{glacier}, {moraine}"), day)
+  expect result.exit_code == 1 and result.stderr == ""
+  expect result.stdout == """
+    Needed: 20 min of at least 5 shared satellites with 1 station.
+    Arrival 2027-05-23T06:00:00Z, turnaround 2027-05-23T06:32:00Z.
+
+    05:50:00  Glacier (N): told to be recording by 06:00:00
+    06:05:00  Glacier 4m00s, summit reported to 06:04:00
+    06:05:42  TO THE CLIMBERS: your receiver has given out. Come down now.
+    06:05:42  Glacier (N): told to switch off
+    06:32:00  TO THE CLIMBERS: it's turnaround time. Come down now.
+    06:33:22  Climbers: confirmed, and on their way down
+
+    Not enough: 0 directions, with 1 needed.
+
+    Short of 20 min:
+      Summit + Glacier (N): 5m00s
+        2027-05-23T06:00:00Z to 2027-05-23T06:05:00Z  5m00s
+
+    Battery used:
+      Glacier (N): 7m43s
+      Moraine (N): 0m00s
+
+    """
+}
+
+test "a survey can still succeed long after the summit's battery has run flat" with scenarios {
+  day = `{"summit": {"battery_minutes": 22}, "stations": {"Glacier": {"radio_down": [`
+    + `{"from": "2027-05-23T06:10:10Z", "to": "2027-05-23T06:50:00Z"}]}}}`
+  result = run_day(northern_plan("07:15", glacier), day)
+  expect result.exit_code == 0 and result.stderr == ""
+  expect result.stdout == """
+    Needed: 20 min of at least 5 shared satellites with 1 station.
+    Arrival 2027-05-23T06:00:00Z, turnaround 2027-05-23T07:15:00Z.
+
+    05:50:00  Glacier (N): told to be recording by 06:00:00
+    06:05:00  Glacier 4m00s, summit reported to 06:04:00
+    06:10:00  Glacier 9m00s, summit reported to 06:09:00
+    06:15:00  Glacier 10m00s, summit reported to 06:14:00
+    06:15:02  Glacier (N): has gone silent
+    06:15:02  WARNING: too few directions can be counted on, and no reserve can help
+    06:20:00  Glacier 10m00s, summit reported to 06:19:00
+    06:22:02  TO THE CLIMBERS: your receiver has given out. Come down now.
+    06:22:02  Glacier (N): told to switch off
+    06:22:04  Climbers: confirmed, and on their way down
+
+    Success: 1 direction (N), with 1 needed.
+
+    Worth processing:
+      Summit + Glacier (N): 22m00s
+        2027-05-23T06:00:00Z to 2027-05-23T06:22:00Z  22m00s
+
+    Battery used:
+      Glacier (N): 52m03s
+
+    """
+}
