@@ -509,3 +509,42 @@ test "a station that loses a steady share of its time can't fail a day that a re
     expect goal.is_met(plan, day.outcome.ledger)
   }
 }
+
+fn Run.first_call_at(self) -> Second? { @news.first_where(item => item.1 is :called(_))?.0 }
+
+type Breakdown = Int where 0 <= it <= 2400
+
+test "nobody waits or runs for a summit receiver that has given out" (
+  end: Breakdown,
+  is_flat: Bool,
+  sites: [Troubles; 4],
+) {
+  set_time_limit(120s)
+  summit = if is_flat and end >= 600 {
+    Site { battery_minutes: u32((end - 600) / 60) }
+  } else {
+    Site { fails_at: at(end) }
+  }
+
+  day = play(with_reserves(), Conditions { summit, stations: sites.map(each => site_with(each)) })
+
+  // The climbers say so when they're next asked, and each message takes a second.
+  expect day.time_of(:team_left) is some(time) and time <= end + 22
+  for (now, event) in day.news {
+    if event is :woken(i, _) {
+      expect day.news.any(item => item.1 == :stopped(i) and now < item.0 <= end + 20)
+    }
+  }
+}
+
+test "climbers whose receiver works aren't called down early without enough" (
+  troubles: Troubles,
+  sites: [Troubles; 2],
+  seed: u8,
+) {
+  set_time_limit(120s)
+  summit = Site { ..site_with(troubles), fails_at: none, battery_minutes: none }
+  mountain = Conditions { summit, stations: sites.map(each => site_with(each)) }
+  day = play(two_stations(), mountain, seed)
+  expect day.first_call_at() is some(time) and time >= (day.enough_at(two_stations()) else 2400)
+}
