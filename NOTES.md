@@ -2,17 +2,17 @@
 
 ## Open questions
 - **Should rule 4 outlast a signal, or output that can't be written?** Today either one ends the survey at once, with no call to the climbers. It could run on to the turnaround, and print the calls to standard error.
-- **Should the climbers come down early once there can't be enough,** as when their receiver has died? Today there's a warning, but they wait for the turnaround, and the stations that are on keep running.
 - **Should `collect_minutes` also limit how long the turnaround is repeated?** Today it does, so with 0 the survey ends as the message is sent, and it's never confirmed. The climbers could have a limit of their own.
 
 ## Rules that must always hold
 1. A second counts only if the summit and the station both recorded enough of the same satellites in it.
 2. No second counts twice, and none is lost, however reports overlap, repeat or overtake each other.
-3. We're told that there's enough only when the stated number of stations, in different directions, each have their minutes, and then we're told at once.
+3. We're told that there's enough only when the stated number of stations, in different directions, each have their minutes, and then we're told at once, unless we've already confirmed a call.
 4. Unless we've confirmed that we're leaving, the turnaround message is sent at the turnaround time, however little has been collected.
 5. When a station fails or is slow, and too few directions are left, a reserve that can help is woken.
 6. No battery is spent on a direction that already has its minutes, or on a reserve that isn't needed.
 7. Every span that we're told to process really is on both receivers' cards.
+8. Without enough data, we're called down before the turnaround only if our receiver really has given out.
 
 ## Other rules
 - Any two of the eight compass points are different directions, even neighbors such as N and NE.
@@ -33,6 +33,6 @@
 - A reserve is woken only if too few directions can be counted on, and only if it could finish. The one that would finish first is chosen. It goes back to sleep when enough others are level with it or ahead, allowing for any warm-up that they say they still need.
 - A reserve that goes silent is left on, since it may be only its radio. One in other trouble runs only while there are too few directions, and no sound station lies in its own.
 - The turnaround message is also sent if "you can leave" hasn't been confirmed by then, and it wins a tie. All receivers stop by themselves at the turnaround.
-- After the first call, stations have `collect_minutes` to send the rest. Climbers who don't answer are called until `collect_minutes` after the turnaround. Summaries that come in that time count, so a survey that was turned around can still succeed.
+- After the first call, stations have `collect_minutes` to send the rest, or until `collect_minutes` after the turnaround if that call was about the summit's receiver. The survey ends sooner if all have confirmed. Climbers who don't answer are called until `collect_minutes` after the turnaround. Summaries that come in that time count, so a survey that was called off can still succeed.
 - The battery used is as of the end of the survey. A station that never heard its order to stop goes on using more.
-- If the summit's receiver dies or runs flat, the climbers say so. No reserve is woken after that, and they're turned around at the usual time.
+- If the summit's receiver dies or runs flat, the climbers say so, and are called down in the second that it's heard, even before they've arrived. A flat one is reported once it has saved its last seconds, on the next minute. "You can leave" and the turnaround message outrank that call, and replace it while it's unconfirmed. On any other hopeless day the climbers wait, since a silent station may come back.

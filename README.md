@@ -1,6 +1,6 @@
 # Enough Minutes on the Summit
 
-Coordinates satellite observations at a summit and at simulated base stations. It starts the stations in time for the climbers, wakes reserves when one fails, and gathers summaries over weak radio links. It tells the climbers to leave as soon as enough shared data is safely recorded, or else to turn around on time, and ends with the pairs and spans worth processing.
+Coordinates satellite observations at a summit and at simulated base stations. It starts the stations in time for the climbers, wakes reserves when one fails, and gathers summaries over weak radio links. It tells the climbers to leave as soon as enough shared data is safely recorded, or that their receiver has given out, or else to turn around on time, and ends with the pairs and spans worth processing.
 
     stet build
     tmp/main examples/plan.json                        # a good day, in about 5 seconds
@@ -46,6 +46,7 @@ The proofs are about one step of one task at a time, and cover the steps that do
 **The climbers**
 - Success means the stated number of different directions, each with a station that has its minutes.
 - The coordinator never says "you can leave" without success, or "turn around" early. Until the climbers confirm a call, it sends the first in the step in which it has success before the turnaround time, and the second in its first step from that time on, whatever has been collected. Unless it's interrupted, it doesn't finish before they've confirmed or the turnaround has been sent.
+- Without success, it calls them down before the turnaround only once a reply of theirs has said that their receiver has given out, and then in the same step. A summary says so only if the receiver has died or run flat.
 - The climbers' replies confirm a call only once they've heard one and stopped their receiver, and always do from then on.
 - Each step's call and orders are handed to the radio, addressed to those that they're for, and the alarm is set for the next second.
 
@@ -58,7 +59,7 @@ These take each station's standing (sound, silent and so on) and its expected fi
 - A change of orders is sent in the same step, with a higher number, unless the station has already confirmed that number. A station takes up or drops a recording window only for an order that it has just heard, and keeps to the highest-numbered one. An overtaken reply doesn't undo a confirmation or replace a newer battery reading.
 
 ## What's only tested
-- Judging which stations are sound or slow and when each would finish, and having stations warm in time. So it's only tested that a failure is noticed while a reserve can still help, and that none is woken after the summit's receiver has given out.
+- Judging which stations are sound or slow and when each would finish, and having stations warm in time. So it's only tested that a failure is noticed while a reserve can still help.
 - Repeating calls and orders, how long the coordinator waits at the end, and that the climbers do stop when they're called.
 - That the clock wakes the coordinator in every second, that the radio changes no message, and that the stations and climbers act on each one that they hear. So it's only tested from end to end that the listed spans really are on both receivers' cards and that none is lost, on generated days of lost messages, snow, cold batteries and failures.
 - That the order in which the tasks run changes nothing.

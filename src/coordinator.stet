@@ -49,18 +49,18 @@ pub type Coordinator {
   skies: List<Sky>,
   standings: List<Standing>,  // As last announced.
   is_short: Bool = false,
-  first_call_at: Second? = none,
+  first_call: (Second, Call)? = none,
   candidates: ProofOnly<List<Candidate>> = proof_only([]),  // As they were last judged.
 }
   claim @team.turnaround == @plan.turnaround
   claim @ledger.min_satellites == @plan.need.satellites
   claim @ledger.station_count() == @plan.stations.size
   claim @contacts.size == @plan.stations.size
-  claim if @first_call_at is none { @team.last_call is none }
+  claim if @first_call is none { @team.last_call is none }
 
 pub fn Coordinator.new(plan: Plan) -> Coordinator {
   claim identical(result.plan, plan)
-  claim result.first_call_at is none and not result.team.has_left
+  claim result.first_call is none and not result.team.has_left and not result.team.is_receiver_dead
   claim result.team.received_through == plan.start
   claim every contact in result.contacts {
     contact.window is none
@@ -108,12 +108,22 @@ pub fn Coordinator.step(edit self, now: Second, heard: [Message]) -> Step {
   claim if result.to_team?.call == :leave { goal.is_success(@plan, @ledger) }
   claim if result.to_team?.call == :turn_around { now >= @plan.turnaround }
 
+  // Without enough, they're called down early only on their own word that their receiver is dead.
+  claim if result.to_team?.call is not none and now < @plan.turnaround {
+    goal.is_success(@plan, @ledger) or @team.is_receiver_dead
+  }
+
+  claim @team.is_receiver_dead
+    == (old @team.is_receiver_dead or heard.any(message => reports_dead_receiver(message)))
+
   // While they may still be up there, a call that's due has been sent.
   claim if not @team.has_left {
     if now >= @plan.turnaround {
       @team.last_call == :turn_around
     } else if goal.is_success(@plan, @ledger) {
       @team.last_call == :leave
+    } else if @team.is_receiver_dead {
+      @team.last_call == :give_up
     }
   }
 
@@ -124,7 +134,7 @@ pub fn Coordinator.step(edit self, now: Second, heard: [Message]) -> Step {
   claim @team.has_left == (old @team.has_left or heard.any(message => confirms_call(message)))
 
   // The stations are told to do what the roster's rules call for, until the first call.
-  claim (@first_call_at is none) == (old @first_call_at is none and result.to_team?.call is none)
+  claim (@first_call is none) == (old @first_call is none and result.to_team?.call is none)
   claim @has_right_windows(old @contacts)
   claim are_current(result.to_stations, @contacts)
   claim every i, contact in @contacts {
@@ -152,6 +162,8 @@ fn Coordinator.hear_all(edit self, now: Second, heard: [Message], edit events: L
   claim @team.received_through == old @team.received_through
     or heard.any(message => is_summit_through(message, @team.received_through))
   claim @team.last_call == old @team.last_call
+  claim @team.is_receiver_dead
+    == (old @team.is_receiver_dead or heard.any(message => reports_dead_receiver(message)))
   claim @team.has_left == (old @team.has_left or heard.any(message => confirms_call(message)))
   claim every i, contact in @contacts {
     contact.window == (old @contacts)[i].window
@@ -204,7 +216,7 @@ fn Coordinator.call_team(edit self, now: Second, edit events: List<Event>) -> Te
   poll = try @team.poll(now, goal.is_met(@plan, @ledger))
   if poll.call is some(call) and call != previous {
     events.push(:called(call))
-    if @first_call_at is none { @first_call_at = now }
+    if @first_call is none { @first_call = (now, call) }
   }
 
   poll
@@ -218,7 +230,7 @@ fn Coordinator.assess(self, now: Second, index: Int) -> Candidate {
   sky = @skies[index]
   standing: Standing = if contact.is_silent(now, @plan.patience) {
     :silent
-  } else if forecast.finish > @team.recording_end {
+  } else if forecast.finish > @plan.turnaround {
     :too_late
   } else if forecast.finish > forecast.battery_end {
     :low_battery
@@ -289,13 +301,13 @@ fn Coordinator.judge_paces(edit self, now: Second) {
 // Returns whether each station should be on.
 fn Coordinator.choose_stations(edit self, now: Second, edit events: List<Event>) -> List<Bool> {
   claim result.size == @contacts.size
-  claim if @first_call_at is none {
+  claim if @first_call is none {
     describes(@candidates, @plan, @contacts) and @is_right_roster(result)
   } else {
     not result.has(true)
   }
 
-  if @first_call_at is not none { return List.filled(@contacts.size, false) }
+  if @first_call is not none { return List.filled(@contacts.size, false) }
 
   @judge_skies()
   @judge_outlooks()
@@ -358,7 +370,7 @@ fn Coordinator.direct_stations(
 // While the climbers wait on top, the totals of the stations that are on or have anything.
 fn Coordinator.progress(self, now: Second) -> Event? {
   waited = now - @team.arrival
-  if @first_call_at is not none or waited <= 0 or waited % progress_interval != 0 { return none }
+  if @first_call is not none or waited <= 0 or waited % progress_interval != 0 { return none }
   var totals = List<(Int, Int)>()
   for i, contact in @contacts {
     total = @ledger.usable_seconds(i)
@@ -369,12 +381,13 @@ fn Coordinator.progress(self, now: Second) -> Event? {
 }
 
 // Climbers who haven't answered are called until after the turnaround, however early there's
-// enough.
+// enough. If they were called down without enough, the stations keep all the time that they had.
 fn Coordinator.is_over(self, now: Second) -> Bool {
-  first_call_at = @first_call_at else return false
+  (called_at, call) = @first_call else return false
+  collect_from = if call is :give_up { @plan.turnaround } else { called_at }
   is_team_done = @team.has_left or now >= @plan.turnaround + @plan.collect_time
   are_stations_done =
-    @contacts.all(contact => contact.is_settled()) or now >= first_call_at + @plan.collect_time
+    @contacts.all(contact => contact.is_settled()) or now >= collect_from + @plan.collect_time
   is_team_done and are_stations_done
 }
 

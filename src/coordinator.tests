@@ -169,3 +169,35 @@ test "a station stays slow until its pace is perfect, though it could finish bef
   _ = coordinator.step(961, [from_team(960), after_snow(780, 960)])
   expect coordinator.standings[0] == :sound
 }
+
+// The climbers say that their receiver has given out, with this much saved.
+fn last_words(to: Second) -> Message {
+  summary = Summary { ..recorded(to), is_final: true }
+  :team_reply(TeamReply { arrival: 600, has_heard_call: false, summary })
+}
+
+test "a call about a dead receiver goes out at once, and is repeated despite an older reply" {
+  var coordinator = with_two_stations()
+  _ = coordinator.step(700, [])
+  expect coordinator.step(702, [last_words(660)]).events
+    == [:called(:give_up), :stopped(0), :stopped(1)]
+  step = coordinator.step(722, [from_team(630)])
+  expect step.to_team?.call == :give_up and step.events.is_empty()
+}
+
+test "the other calls outrank one about a dead receiver" {
+  (now, call) = each((901, Call.leave), (2400, Call.turn_around))
+  var coordinator = with_two_stations()
+  heard = [last_words(900), from_station(0, 1, 900), from_station(1, 1, 900)]
+  expect coordinator.step(now, heard).events == [:called(call), :stopped(0), :stopped(1)]
+  expect coordinator.step(now + 300, [from_team(900, true)]).is_last
+}
+
+test "after a call about a dead receiver the stations keep their time, even if it's replaced" {
+  var coordinator = with_two_stations()
+  _ = coordinator.step(901, [last_words(900)])
+  expect coordinator.step(902, [from_station(0, 1, 900), from_station(1, 1, 900)]).events
+    == [:called(:leave)]
+  expect not coordinator.step(2699, [from_team(900, true)]).is_last
+  expect coordinator.step(2700, []).is_last
+}

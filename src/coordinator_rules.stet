@@ -5,6 +5,10 @@ spec fn confirms_call(message: Message) -> Bool {
   message is :team_reply(reply) and reply.has_heard_call
 }
 
+spec fn reports_dead_receiver(message: Message) -> Bool {
+  message is :team_reply(reply) and reply.summary.is_final
+}
+
 // The satellites that the ledger has for this receiver in this second.
 spec fn entered(ledger: Ledger, node: Node, second: Int) -> Satellites {
   match node {
@@ -87,7 +91,7 @@ spec fn Coordinator.is_right_roster(self, running: [Bool]) -> Bool {
 // Each window runs from the arrival to the turnaround, and the right stations have one. None does
 // once the climbers have been called, or if they won't arrive in time.
 spec fn Coordinator.has_right_windows(self, before: [Contact]) -> Bool {
-  if @first_call_at is not none or @team.arrival >= @plan.turnaround {
+  if @first_call is not none or @team.arrival >= @plan.turnaround {
     return every contact in @contacts { contact.window is none }
   }
 

@@ -19,7 +19,8 @@ test "a good day ends with 0 and the spans to process" with scenarios {
 
 test "a day without enough ends with 1, after the turnaround" with scenarios {
   with_tool(() => {
-    write_file("day", `{"summit": {"fails_at": "2027-05-23T06:10:30Z"}}`)
+    clouds = `{"from": "2027-05-23T06:10:00Z", "to": "2027-05-23T08:00:00Z"}`
+    write_file("day", `{"summit": {"sky_blocked": [` + clouds + "]}}")
     result = run_command("plan day")
     expect result.exit_code == 1 and result.stderr == ""
     expect result.stdout.contains("07:15:00  TO THE CLIMBERS: it's turnaround time.")

@@ -150,6 +150,11 @@ pub fn Receiver.summary(self) -> Summary {
 
   claim result.through == @saved_through
 
+  // It says that it has given out only if it has.
+  claim if result.is_final {
+    @battery_left == 0 or (@site.fails_at is some(time) and time.seconds() <= @now)
+  }
+
   delivered = @card.partition_point(observation => observation.span.to <= @delivered_through)
   Summary {
     sent_at: @now,

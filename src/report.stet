@@ -34,6 +34,7 @@ pub fn news(plan: Plan, now: Second, event: Event) -> Text {
     :short_of_stations => "WARNING: too few directions can be counted on, and no reserve can help"
     :called(:leave) => "TO THE CLIMBERS: enough is safely recorded. You can leave."
     :called(:turn_around) => "TO THE CLIMBERS: it's turnaround time. Come down now."
+    :called(:give_up) => "TO THE CLIMBERS: your receiver has given out. Come down now."
     :arrival_changed(arrival) => "Climbers: their arrival is now {timestamp(arrival)}"
     :progress(summit_through, totals) => {
       parts = totals.map(((i, total)) => "{plan.stations[i].name} {length(total)}")

@@ -47,8 +47,8 @@ test "with every radio dead, the turnaround is still sent on time" {
   expect day.outcome.summit.seconds_used == 1800  // The climbers stopped by their own watch.
 }
 
-test "the turnaround reaches the climbers, even if their receiver has failed" {
-  summit = each(Site {}, Site { fails_at: at(700) })
+test "the turnaround reaches the climbers, even if their receiver has just failed" {
+  summit = each(Site {}, Site { fails_at: at(2390) })
   dead = Site { loss_percent: 100 }
   day = play(two_stations(), Conditions { summit, stations: [dead, dead] })
   expect day.time_of(:called(:turn_around)) == 2400 and day.time_of(:team_left) == 2402
@@ -124,7 +124,13 @@ fn truly_shared(summit: Receiver, device: Receiver) -> List<Second> {
   shared
 }
 
-fn check_promises(plan: Plan, day: Run) {
+fn has_summit_given_out(plan: Plan, mountain: Conditions, now: Second) -> Bool {
+  if mountain.summit.fails_at is some(time) and time.seconds() <= now { return true }
+  seconds_on = max(now - mountain.arrival(plan), 0)
+  mountain.summit.battery_minutes is some(minutes) and Int(minutes) * 60 <= seconds_on
+}
+
+fn check_promises(plan: Plan, mountain: Conditions, day: Run) {
   left_at = day.time_of(:called(:leave))
   var done_at_leaving = Set<plans.Direction>()
   for i, device in day.outcome.stations {
@@ -147,8 +153,10 @@ fn check_promises(plan: Plan, day: Run) {
   }
 
   if left_at is not none { expect done_at_leaving.size >= 2 }
+  gave_up_at = day.time_of(:called(:give_up))
+  if gave_up_at is some(time) { expect has_summit_given_out(plan, mountain, time) }
   if day.time_of(:team_left) is some(time) and time <= 2400 {
-    expect left_at is not none and day.time_of(:called(:turn_around)) is none
+    expect (left_at else gave_up_at) is not none and day.time_of(:called(:turn_around)) is none
   } else {
     expect day.time_of(:called(:turn_around)) == 2400
   }
@@ -177,7 +185,7 @@ test "whatever the mountain does, the promises hold" (
     climbers,
   }
 
-  check_promises(with_reserves(), play(with_reserves(), mountain, seed))
+  check_promises(with_reserves(), mountain, play(with_reserves(), mountain, seed))
 }
 
 test "the order in which tasks run changes nothing" {
@@ -191,7 +199,7 @@ test "the order in which tasks run changes nothing" {
   usual = play(with_reserves(), mountain)
   shuffled = simulate(only: [], () => play(with_reserves(), mountain))
   expect shuffled.news == usual.news and shuffled.totals() == usual.totals()
-  check_promises(with_reserves(), shuffled)
+  check_promises(with_reserves(), mountain, shuffled)
 }
 
 // The changes in how the first of two stations is judged.
@@ -448,10 +456,10 @@ test "while the summit can't be heard, a station's sky is judged on its own repo
 }
 
 test "no reserve is woken to pair with a summit receiver that has given out" {
-  summit = each(Site { battery_minutes: 2 }, Site { fails_at: at(700) })
+  (summit, heard_at) = each((Site { battery_minutes: 2 }, 722), (Site { fails_at: at(700) }, 702))
   stations = [Site {}, Site { fails_at: at(800) }, Site {}, Site {}]
   day = play(with_reserves(), Conditions { summit, stations })
-  expect day.battery_used()[2..] == [0, 0] and day.time_of(:called(:turn_around)) == 2400
+  expect day.battery_used()[2..] == [0, 0] and day.time_of(:called(:give_up)) == heard_at
 }
 
 type Lifetime = Int where 0 <= it <= 6
