@@ -67,14 +67,15 @@ const glacier = `{"name": "Glacier", "direction": "N", "battery_minutes": 90}`
 const moraine = `{"name": "Moraine", "direction": "N", "battery_minutes": 60, "reserve": true}`
 
 // One of these stations has to get 20 minutes, from 06:00 on.
-fn northern_plan(turnaround: Str, stations: Str) -> Text {
+fn northern_plan(turnaround: Str, stations: Str, collect_minutes: Int = 15) -> Text {
   """
     \{
       "start": "2027-05-23T05:50:00Z",
       "arrival": "2027-05-23T06:00:00Z",
       "turnaround": "2027-05-23T{turnaround}:00Z",
       "need": \{"stations": 1, "minutes": 20, "satellites": 5},
-      "stations": [{stations}]
+      "stations": [{stations}],
+      "collect_minutes": {collect_minutes}
     }
     """
 }
@@ -303,6 +304,66 @@ test "a survey can still succeed long after the summit's battery has run flat" w
 
     Battery used:
       Glacier (N): 52m03s
+
+    """
+}
+
+test "with no time to collect, the turnaround is still repeated and confirmed" with scenarios {
+  day = `{"summit": {"radio_down": [`
+    + `{"from": "2027-05-23T06:10:10Z", "to": "2027-05-23T06:33:10Z"}]}}`
+  result = run_day(northern_plan("06:25", glacier, collect_minutes: 0), day)
+  expect result.exit_code == 0 and result.stderr == ""
+  expect result.stdout == """
+    Needed: 20 min of at least 5 shared satellites with 1 station.
+    Arrival 2027-05-23T06:00:00Z, turnaround 2027-05-23T06:25:00Z.
+
+    05:50:00  Glacier (N): told to be recording by 06:00:00
+    06:05:00  Glacier 4m00s, summit reported to 06:04:00
+    06:10:00  Glacier 9m00s, summit reported to 06:09:00
+    06:15:00  Glacier 10m00s, summit reported to 06:10:00
+    06:20:00  Glacier 10m00s, summit reported to 06:10:00
+    06:25:00  TO THE CLIMBERS: it's turnaround time. Come down now.
+    06:25:00  Glacier (N): told to switch off
+    06:33:22  Climbers: confirmed, and on their way down
+
+    Success: 1 direction (N), with 1 needed.
+
+    Worth processing:
+      Summit + Glacier (N): 25m00s
+        2027-05-23T06:00:00Z to 2027-05-23T06:25:00Z  25m00s
+
+    Battery used:
+      Glacier (N): 27m00s
+
+    """
+}
+
+test "climbers who never answer are called for 15 minutes" with scenarios {
+  day = `{"summit": {"radio_down": [`
+    + `{"from": "2027-05-23T06:10:10Z", "to": "2027-05-23T08:00:00Z"}]}}`
+  result = run_day(northern_plan("06:25", glacier, collect_minutes: 1), day)
+  expect result.exit_code == 1 and result.stderr == ""
+  expect result.stdout == """
+    Needed: 20 min of at least 5 shared satellites with 1 station.
+    Arrival 2027-05-23T06:00:00Z, turnaround 2027-05-23T06:25:00Z.
+
+    05:50:00  Glacier (N): told to be recording by 06:00:00
+    06:05:00  Glacier 4m00s, summit reported to 06:04:00
+    06:10:00  Glacier 9m00s, summit reported to 06:09:00
+    06:15:00  Glacier 10m00s, summit reported to 06:10:00
+    06:20:00  Glacier 10m00s, summit reported to 06:10:00
+    06:25:00  TO THE CLIMBERS: it's turnaround time. Come down now.
+    06:25:00  Glacier (N): told to switch off
+    06:40:00  WARNING: the climbers never confirmed the call
+
+    Not enough: 0 directions, with 1 needed.
+
+    Short of 20 min:
+      Summit + Glacier (N): 10m00s
+        2027-05-23T06:00:00Z to 2027-05-23T06:10:00Z  10m00s
+
+    Battery used:
+      Glacier (N): 27m00s
 
     """
 }
