@@ -127,8 +127,11 @@ pub fn Coordinator.step(edit self, now: Second, heard: [Message]) -> Step {
     }
   }
 
-  // Nor does the survey end on them before the turnaround has been sent.
+  // Nor does the survey end on them before the turnaround has been sent, and given time to be heard.
   claim if result.is_last { @team.has_left or @team.last_call == :turn_around }
+  claim if result.is_last and not @team.has_left {
+    now - @plan.turnaround >= 15 * 60 and now - @plan.turnaround >= @plan.collect_time
+  }
 
   // They're taken to have left only on their own word.
   claim @team.has_left == (old @team.has_left or heard.any(message => confirms_call(message)))

@@ -556,3 +556,19 @@ test "climbers whose receiver works aren't called down early without enough" (
   day = play(two_stations(), mountain, seed)
   expect day.first_call_at() is some(time) and time >= (day.enough_at(two_stations()) else 2400)
 }
+
+type CollectMinutes = Int where 0 <= it <= 20
+type Blackout = Int where 1 <= it <= 880
+
+test "climbers who are back on the air within 15 minutes of the turnaround hear it" (
+  minutes: CollectMinutes,
+  blackout: Blackout,
+) {
+  set_time_limit(120s)
+  plan = Plan { ..two_stations(), collect_time: minutes * 60 }
+  back_at = 2400 + blackout
+  summit = Site { radio_down: during(700, back_at) }
+  day = play(plan, Conditions { summit, stations: [Site {}, Site {}] })
+  expect day.time_of(:called(:turn_around)) == 2400
+  expect day.time_of(:team_left) == back_at.round_up(20) + 2 and day.totals() == [1800, 1800]
+}
