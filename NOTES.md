@@ -2,13 +2,12 @@
 
 ## Open questions
 - **Should rule 4 outlast a signal, or output that can't be written?** Today either one ends the survey at once, with no call to the climbers. It could run on to the turnaround, and print the calls to standard error.
-- **Should `collect_minutes` also limit how long the turnaround is repeated?** Today it does, so with 0 the survey ends as the message is sent, and it's never confirmed. The climbers could have a limit of their own.
 
 ## Rules that must always hold
 1. A second counts only if the summit and the station both recorded enough of the same satellites in it.
 2. No second counts twice, and none is lost, however reports overlap, repeat or overtake each other.
 3. We're told that there's enough only when the stated number of stations, in different directions, each have their minutes, and then we're told at once, unless we've already confirmed a call.
-4. Unless we've confirmed that we're leaving, the turnaround message is sent at the turnaround time, however little has been collected.
+4. Until we confirm a call, the turnaround message is sent on time and repeated, however little has been collected and whatever `collect_minutes` is.
 5. When a station fails or is slow, and too few directions are left, a reserve that can help is woken.
 6. No battery is spent on a direction that already has its minutes, or on a reserve that isn't needed.
 7. Every span that we're told to process really is on both receivers' cards.
@@ -33,6 +32,6 @@
 - A reserve is woken only if too few directions can be counted on, and only if it could finish. The one that would finish first is chosen. It goes back to sleep when enough others are level with it or ahead, allowing for any warm-up that they say they still need.
 - A reserve that goes silent is left on, since it may be only its radio. One in other trouble runs only while there are too few directions, and no sound station lies in its own.
 - The turnaround message is also sent if "you can leave" hasn't been confirmed by then, and it wins a tie. All receivers stop by themselves at the turnaround.
-- After the first call, stations have `collect_minutes` to send the rest, or until `collect_minutes` after the turnaround if that call was about the summit's receiver. The survey ends sooner if all have confirmed. Climbers who don't answer are called until `collect_minutes` after the turnaround. Summaries that come in that time count, so a survey that was called off can still succeed.
+- After the first call, stations have `collect_minutes` to send the rest, or until `collect_minutes` after the turnaround if that call was about the summit's receiver. The survey ends sooner if all have confirmed. Climbers who don't answer are called for 15 minutes after the turnaround, or for `collect_minutes` if that's longer. Summaries that come in that time count, so a survey that was called off can still succeed.
 - The battery used is as of the end of the survey. A station that never heard its order to stop goes on using more.
 - If the summit's receiver dies or runs flat, the climbers say so, and are called down in the second that it's heard, even before they've arrived. A flat one is reported once it has saved its last seconds, on the next minute. "You can leave" and the turnaround message outrank that call, and replace it while it's unconfirmed. On any other hopeless day the climbers wait, since a silent station may come back.

@@ -19,7 +19,7 @@ See [examples/plan.json](examples/plan.json). Times are RFC 3339, and are printe
 | `need` | How many `stations` in different directions must each have how many `minutes`, with at least how many `satellites` shared with the summit |
 | `stations` | Each has a `name`, a `direction` (N, NE, E, SE, S, SW, W or NW) and `battery_minutes`. It may have `warmup_minutes` (2) and `reserve` (false) |
 | `patience_minutes` (5) | How long a station may be silent before it's no longer counted on, and how much of its recording its sky and pace are judged by |
-| `collect_minutes` (15) | How long to wait for late summaries at the end |
+| `collect_minutes` (15) | How long to wait for late summaries at the end. Climbers who don't answer are called for this long after the turnaround, or for 15 minutes if that's longer |
 
 A reserve is also woken for a station that wouldn't finish at its recent pace. Pace is a guess: trouble that starts late can still fail a tight day.
 
@@ -45,7 +45,7 @@ The proofs are about one step of one task at a time, and cover the steps that do
 
 **The climbers**
 - Success means the stated number of different directions, each with a station that has its minutes.
-- The coordinator never says "you can leave" without success, or "turn around" early. Until the climbers confirm a call, it sends the first in the step in which it has success before the turnaround time, and the second in its first step from that time on, whatever has been collected. Unless it's interrupted, it doesn't finish before they've confirmed or the turnaround has been sent.
+- The coordinator never says "you can leave" without success, or "turn around" early. Until the climbers confirm a call, it sends the first in the step in which it has success before the turnaround time, and the second in its first step from that time on, whatever has been collected. Unless it's interrupted, it doesn't finish before they've confirmed, or the turnaround has been sent and is both 15 minutes and `collect_minutes` past.
 - Without success, it calls them down before the turnaround only once a reply of theirs has said that their receiver has given out, and then in the same step. A summary says so only if the receiver has died or run flat.
 - The climbers' replies confirm a call only once they've heard one and stopped their receiver, and always do from then on.
 - Each step's call and orders are handed to the radio, addressed to those that they're for, and the alarm is set for the next second.
@@ -60,7 +60,7 @@ These take each station's standing (sound, silent and so on) and its expected fi
 
 ## What's only tested
 - Judging which stations are sound or slow and when each would finish, and having stations warm in time. So it's only tested that a failure is noticed while a reserve can still help.
-- Repeating calls and orders, how long the coordinator waits at the end, and that the climbers do stop when they're called.
+- Repeating calls and orders, how long the stations are waited for, that the survey does end, and that the climbers do stop when they're called.
 - That the clock wakes the coordinator in every second, that the radio changes no message, and that the stations and climbers act on each one that they hear. So it's only tested from end to end that the listed spans really are on both receivers' cards and that none is lost, on generated days of lost messages, snow, cold batteries and failures.
 - That the order in which the tasks run changes nothing.
 - Reading the files, the news, the printed results, the exit code, and the simulated sky and batteries.

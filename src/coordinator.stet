@@ -13,6 +13,9 @@ import ./team { Team }
 
 const progress_interval = 300
 
+// Climbers who don't answer are called for at least this many seconds after the turnaround.
+const min_calling_time = 900
+
 // News for the surveyors. Stations go by their places in the plan.
 pub type Event =
   | woken(station: Int, window: Span)
@@ -127,7 +130,8 @@ pub fn Coordinator.step(edit self, now: Second, heard: [Message]) -> Step {
     }
   }
 
-  // Nor does the survey end on them before the turnaround has been sent, and given time to be heard.
+  // Nor does the survey end on them before the turnaround has been sent, and given time to be
+  // heard.
   claim if result.is_last { @team.has_left or @team.last_call == :turn_around }
   claim if result.is_last and not @team.has_left {
     now - @plan.turnaround >= 15 * 60 and now - @plan.turnaround >= @plan.collect_time
@@ -388,7 +392,8 @@ fn Coordinator.progress(self, now: Second) -> Event? {
 fn Coordinator.is_over(self, now: Second) -> Bool {
   (called_at, call) = @first_call else return false
   collect_from = if call is :give_up { @plan.turnaround } else { called_at }
-  is_team_done = @team.has_left or now >= @plan.turnaround + @plan.collect_time
+  is_team_done =
+    @team.has_left or now >= @plan.turnaround + max(min_calling_time, @plan.collect_time)
   are_stations_done =
     @contacts.all(contact => contact.is_settled()) or now >= collect_from + @plan.collect_time
   is_team_done and are_stations_done

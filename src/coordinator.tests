@@ -18,8 +18,9 @@ fn from_team(to: Second, has_heard_call: Bool = false) -> Message {
 const window = Span { from: 600, to: 2400 }
 
 // Its first step has been taken.
-fn with_two_stations() -> Coordinator {
-  var coordinator = Coordinator(plan_for([station("Col", :n), station("Hut", :s)]))
+fn with_two_stations(collect_time: Size = 300) -> Coordinator {
+  plan = plan_for([station("Col", :n), station("Hut", :s)])
+  var coordinator = Coordinator(Plan { ..plan, collect_time })
   expect coordinator.step(0, []).events == [:woken(0, window), :woken(1, window)]
   coordinator
 }
@@ -55,10 +56,11 @@ test "late summaries still count after the turnaround" {
 }
 
 test "the wait for those who never answer has an end" {
-  var coordinator = with_two_stations()
+  (collect_time, end) = each((300, 3300), (1200, 3600))
+  var coordinator = with_two_stations(collect_time)
   _ = coordinator.step(2400, [])
-  expect not coordinator.step(2699, []).is_last
-  last = coordinator.step(2700, [])
+  expect not coordinator.step(end - 1, []).is_last
+  last = coordinator.step(end, [])
   expect last.is_last
   expect last.events == [:team_unconfirmed, :station_unconfirmed(0), :station_unconfirmed(1)]
 }
@@ -74,7 +76,7 @@ test "climbers who don't confirm that they can leave are turned around, and wait
   _ = coordinator.step(901, [from_team(900), from_station(0, 1, 900), from_station(1, 1, 900)])
   _ = coordinator.step(903, [from_station(0, 2, 902), from_station(1, 2, 902)])
   expect coordinator.step(2400, []).to_team?.call == :turn_around
-  expect not coordinator.step(2699, []).is_last and coordinator.step(2700, []).is_last
+  expect not coordinator.step(3299, []).is_last and coordinator.step(3300, []).is_last
 }
 
 test "the stations' time to send the rest runs from the first call" {

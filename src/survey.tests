@@ -42,7 +42,7 @@ test "what's recorded while a radio is down counts once it's back" {
 test "with every radio dead, the turnaround is still sent on time" {
   dead = Site { loss_percent: 100 }
   day = play(two_stations(), Conditions { summit: dead, stations: [dead, dead] })
-  expect day.time_of(:called(:turn_around)) == 2400 and day.time_of(:team_unconfirmed) == 2700
+  expect day.time_of(:called(:turn_around)) == 2400 and day.time_of(:team_unconfirmed) == 3300
   expect day.totals() == [0, 0]
   expect day.outcome.summit.seconds_used == 1800  // The climbers stopped by their own watch.
 }
