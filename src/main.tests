@@ -55,11 +55,15 @@ test "an interrupted survey still lists what it has" with scenarios {
   })
 }
 
-test "output that can't be written ends the survey with 3" with scenarios {
+const leave_line = "06:20:02  TO THE CLIMBERS: enough is safely recorded. You can leave.\n"
+const lost_line = "summit: the output is incomplete: \"standard output\": it's closed\n"
+
+test "with its output lost, the survey still calls the climbers, and ends with 3" with scenarios {
   with_tool(() => {
     process = start_command("plan")
     process.close_output()
     expect process.wait_for_exit(1m) == 3
+    expect process.stderr() == leave_line + lost_line
   })
 }
 

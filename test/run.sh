@@ -45,6 +45,20 @@ expect_exit 143 wait $survey
 expect_text live 'Interrupted.'
 expect_text live 'Not enough: 0 directions'
 
+# Calls that can't be printed go to standard error.
+into_head() {
+  { "$@" && echo 0 > status || echo $? > status; } | head -3
+  return "$(cat status)"
+}
+
+into_full_disk() { "$@" > /dev/full; }
+
+for lose_output in into_head into_full_disk; do
+  expect_exit 3 $lose_output "$PROGRAM" "$examples/plan.json" deaf.json --speed 2000
+  expect_text err "07:15:00  TO THE CLIMBERS: it's turnaround time."
+  expect_text err 'summit: the output is incomplete'
+done
+
 expect_exit 2 "$PROGRAM" missing
 expect_text err 'no such file or folder'
 
