@@ -251,10 +251,11 @@ test "the climbers are called down as soon as their receiver is known to be dead
     """
 }
 
+const unanswered_day = `{"summit": {"fails_at": "2027-05-23T06:05:30Z", "radio_down": [`
+  + `{"from": "2027-05-23T06:05:42Z", "to": "2027-05-23T06:33:10Z"}]}}`
+
 test "the turnaround replaces an unconfirmed call about a dead receiver" with scenarios {
-  day = `{"summit": {"fails_at": "2027-05-23T06:05:30Z", "radio_down": [`
-    + `{"from": "2027-05-23T06:05:42Z", "to": "2027-05-23T06:33:10Z"}]}}`
-  result = run_day(northern_plan("06:32", "{glacier}, {moraine}"), day)
+  result = run_day(northern_plan("06:32", "{glacier}, {moraine}"), unanswered_day)
   expect result.exit_code == 1 and result.stderr == ""
   expect result.stdout == """
     Needed: 20 min of at least 5 shared satellites with 1 station.
@@ -370,4 +371,47 @@ test "climbers who never answer are called for 15 minutes" with scenarios {
       Glacier (N): 27m00s
 
     """
+}
+
+table Day    | conditions: Str {
+  good       | "\{}"
+  deaf       | `{"summit": {"loss_percent": 100}}`
+  unanswered | unanswered_day
+}
+
+fn calls_in(text: Str) -> Text {
+  text.lines().filter(line => line.contains("TO THE CLIMBERS")).map(line => "{line}\n").join("")
+}
+
+type Minute = Int where 0 <= it <= 29
+
+test "whenever the output is lost, each call is still shown once, as it's made" (
+  day: Day,
+  lost_at: Minute,
+) with scenarios {
+  set_time_limit(120s)
+  plan = northern_plan("06:32", glacier)
+  scenarios.run(main, autostart: false, files: [("plan", plan), ("day", day.conditions)], () => {
+    usual = start_command("plan day --speed 60")
+    cut_off = start_command("plan day --speed 60")
+    wait(500ms)
+    for minute in 0..60 {
+      if minute == lost_at { cut_off.close_output() }
+      wait(1s)
+      expect calls_in(cut_off.stdout() + cut_off.stderr()) == calls_in(usual.stdout())
+      expect cut_off.exit_code() == usual.exit_code().map(_ => 3)
+    }
+
+    expect cut_off.stderr() == calls_in(cut_off.stderr()) + lost_line
+  })
+}
+
+test "a signal still ends a survey whose output is lost" with scenarios {
+  with_tool(() => {
+    process = start_command("plan --speed 60")
+    process.close_output()
+    wait(10s)
+    process.signal(:int)
+    expect process.wait_for_exit(1s) == 130 and process.stderr() == lost_line
+  })
 }
