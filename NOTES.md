@@ -1,13 +1,13 @@
 # Notes
 
 ## Open questions
-- **Should rule 4 outlast a signal, or output that can't be written?** Today either one ends the survey at once, with no call to the climbers. It could run on to the turnaround, and print the calls to standard error.
+None.
 
 ## Rules that must always hold
 1. A second counts only if the summit and the station both recorded enough of the same satellites in it.
 2. No second counts twice, and none is lost, however reports overlap, repeat or overtake each other.
 3. We're told that there's enough only when the stated number of stations, in different directions, each have their minutes, and then we're told at once, unless we've already confirmed a call.
-4. Until we confirm a call, the turnaround message is sent on time and repeated, however little has been collected and whatever `collect_minutes` is.
+4. Until we confirm a call, the turnaround message is sent on time and repeated, however little has been collected, whatever `collect_minutes` is, and even if output is lost.
 5. When a station fails or is slow, and too few directions are left, a reserve that can help is woken.
 6. No battery is spent on a direction that already has its minutes, or on a reserve that isn't needed.
 7. Every span that we're told to process really is on both receivers' cards.

@@ -8,7 +8,7 @@ Coordinates satellite observations at a summit and at simulated base stations. I
 
 `--speed N` sets the simulated seconds in each real one (600 by default). `--seed N` decides which radio messages are lost or late, and a seed gives the same survey at any speed. Ctrl-C lists what has been gathered so far.
 
-It exits with 0 for a success, 1 if there wasn't enough, 2 for bad input and 3 if output was lost.
+It exits with 0 for a success, 1 if there wasn't enough, 2 for bad input and 3 if output was lost. Lost output doesn't stop the survey, and each call to the climbers that can't be printed goes to standard error. A signal ends the survey where it stands, with no call.
 
 ## The plan
 See [examples/plan.json](examples/plan.json). Times are RFC 3339, and are printed in UTC.
@@ -63,6 +63,4 @@ These take each station's standing (sound, silent and so on) and its expected fi
 - Repeating calls and orders, how long the stations are waited for, that the survey does end, and that the climbers do stop when they're called.
 - That the clock wakes the coordinator in every second, that the radio changes no message, and that the stations and climbers act on each one that they hear. So it's only tested from end to end that the listed spans really are on both receivers' cards and that none is lost, on generated days of lost messages, snow, cold batteries and failures.
 - That the order in which the tasks run changes nothing.
-- Reading the files, the news, the printed results, the exit code, and the simulated sky and batteries.
-
-A signal, or output that can't be written, ends the survey where it stands, with no call to the climbers.
+- Reading the files, the news, the printed results, carrying on when output is lost, the exit code, and the simulated sky and batteries.

@@ -6,9 +6,11 @@ import system
 import tasks
 import ./air
 import ./conditions { Conditions }
+import ./coordinator { Event }
 import ./goal
 import ./plans { Plan }
 import ./report
+import ./spans { Second }
 import ./survey
 
 // Coordinates satellite observations at a summit and at simulated base stations.
@@ -33,28 +35,41 @@ fn print(text: Str) {
   io.write_stdout(text) catch e { fail Failure.lost_output("the output is incomplete: {e}") }
 }
 
-// The news is printed by a task of its own, so a slow reader can't delay a call to the climbers.
-fn survey_aloud(plan: Plan, mountain: Conditions, options: Options) -> survey.Outcome {
-  (outcome, _) = queue.Queue<Text>.new(Size.largest()).with_handle(
-    lines => tasks.all(
+// The news is printed by a task of its own, so neither a slow reader nor lost output can hold up a
+// call to the climbers. Returns the first failure to print too, if there was one.
+fn survey_aloud(plan: Plan, mountain: Conditions, options: Options) -> (survey.Outcome, Failure?) {
+  queue.Queue<(Second, Event)>.new(Size.largest()).with_handle(
+    news => tasks.all(
       () => {
         finished = survey.run(plan, mountain, options.seed, options.speed, (now, event) => {
-          is_queued = queue.try_put(lines, report.news(plan, now, event))
+          is_queued = queue.try_put(news, (now, event))
           if not is_queued { panic("the queue has no limit") }
         })
 
-        queue.close(lines)
+        queue.close(news)
         finished
       },
       // A signal ends the survey, and this goes on until the last of the news is out.
       () => tasks.uncanceled(forever, () => {
-        print(report.heading(plan))
-        while queue.pop(lines) is :ok(line) { print(line) }
+        var lost: Failure? = none
+        print(report.heading(plan)) catch failure { lost = failure }
+        while queue.pop(news) is :ok((now, event)) {
+          print_news(plan, now, event) catch failure { lost = lost else failure }
+        }
+
+        lost
       }),
     )
   )
+}
 
-  outcome
+// A call to the climbers that can't be printed goes to standard error.
+fn print_news(plan: Plan, now: Second, event: Event) {
+  line = report.news(plan, now, event)
+  print(line) catch failure {
+    if event is :called(_) { io.print_error(line.trim_end()) }
+    fail failure
+  }
 }
 
 fn run(options: Options) -> u8 {
@@ -65,10 +80,11 @@ fn run(options: Options) -> u8 {
     conditions.ideal(plan)
   }
 
-  outcome = survey_aloud(plan, mountain, options)
+  (outcome, lost) = survey_aloud(plan, mountain, options)
   remark = if tasks.is_canceled() { "\nInterrupted. This is what had been gathered.\n" } else { "" }
   ending = report.results(plan, outcome.ledger) + report.batteries(plan, outcome.stations)
   as_cleanup(() => print(remark + ending))
+  if lost is some(failure) { fail failure }
   if goal.is_met(plan, outcome.ledger) { 0 } else { 1 }
 }
 
