@@ -55,12 +55,12 @@ The proofs are about one step of one task at a time, and cover the steps that do
 These take each station's standing (sound, silent and so on) and its expected finish as given. Judging those is only tested.
 - After every step, the stations that are meant to be on are exactly those that the rules in NOTES.md call for. None is, in a direction that has its minutes, or once the climbers have been called or can't arrive in time.
 - Otherwise, they either cover enough directions with finished or sound stations, or cover every direction that has a sound one.
-- A reserve is woken only if there would be too few directions without it, and its own would be one of those missing. It's never one that's judged to be silent, or unable to finish even at a perfect pace. A slow reserve is woken just when it would be if it were sound, so another may be woken beside it.
+- No reserve is woken that's judged to be silent, or unable to finish even at a perfect pace. One is woken only if there would be too few directions without it, and its own would be one of those missing. The exception is a slow reserve, which is woken just when it would be if it were sound, even if another that's woken beside it fills the gap.
 - A change of orders is sent in the same step, with a higher number, unless the station has already confirmed that number. A station takes up or drops a recording window only for an order that it has just heard, and keeps to the highest-numbered one. An overtaken reply doesn't undo a confirmation or replace a newer battery reading.
 
 ## What's only tested
 - Judging which stations are sound or slow and when each would finish, and having stations warm in time. So it's only tested that a failure is noticed while a reserve can still help.
-- Repeating calls and orders, how long the stations are waited for, that the survey does end, and that the climbers do stop when they're called.
+- Repeating calls and orders, how long the stations are waited for, that the survey does end, that a receiver which has given out does say so, and that the climbers do stop when they're called.
 - That the clock wakes the coordinator in every second, that the radio changes no message, and that the stations and climbers act on each one that they hear. So it's only tested from end to end that the listed spans really are on both receivers' cards and that none is lost, on generated days of lost messages, snow, cold batteries and failures.
 - That the order in which the tasks run changes nothing.
 - Reading the files, the news, the printed results, carrying on when output is lost, the exit code, and the simulated sky and batteries.
