@@ -1,7 +1,8 @@
 // Plans and data for the tests to share.
 import ./overlap { Observation }
 import ./plans { Direction, Need, Plan, Station }
-import ./spans { Span }
+import ./sessions { Rule }
+import ./spans { Second, Span }
 
 pub const plan_json: Str = embed "../examples/plan.json"
 
@@ -24,4 +25,25 @@ pub fn plan_for(stations: List<Station>) -> Plan {
 
 pub fn clear_sky(from: Int, to: Int) -> Observation {
   Observation { span: Span { from, to }, satellites: 0xff }
+}
+
+pub fn seconds_in(stretches: [Span]) -> List<Second> {
+  stretches.flat_map(span => List.filled_by(span.seconds(), i => span.from + i))
+}
+
+// A slow model of pieces, each as a list of its seconds. `seconds` have to be in order.
+pub fn model_pieces(seconds: [Second], max_gap: Int) -> List<List<Second>> {
+  var pieces = List<List<Second>>()
+  for i, second in seconds {
+    if i == 0 or second - seconds[i - 1] - 1 > max_gap { pieces.push([]) }
+    pieces[pieces.size - 1].push(second)
+  }
+
+  pieces
+}
+
+// How many of the seconds are in sessions, by that model.
+pub fn model_total(seconds: [Second], rule: Rule) -> Int {
+  sizes = model_pieces(seconds, rule.max_gap).map(piece => piece.size)
+  sizes.filter(size => size >= rule.min_seconds).sum()
 }
