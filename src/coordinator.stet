@@ -57,6 +57,8 @@ pub type Coordinator {
 }
   claim @team.turnaround == @plan.turnaround
   claim @ledger.min_satellites == @plan.need.satellites
+  claim @ledger.rule.min_seconds == 60 * Int(@plan.need.session_minutes else 0)
+  claim @ledger.rule.max_gap == (@plan.need.gap_seconds else 0)
   claim @ledger.station_count() == @plan.stations.size
   claim @contacts.size == @plan.stations.size
   claim if @first_call is none { @team.last_call is none }
@@ -77,7 +79,7 @@ pub fn Coordinator.new(plan: Plan) -> Coordinator {
 
   Coordinator {
     plan,
-    ledger: Ledger(plan.stations.size, plan.need.satellites),
+    ledger: Ledger(plan.stations.size, plan.need.satellites, plan.need.rule()),
     team: Team(plan.start, plan.arrival, plan.turnaround),
     contacts: plan.stations.map(station => Contact(station, plan.need.satellites, plan.start)),
     skies: List.filled(plan.stations.size, Sky {

@@ -203,3 +203,37 @@ test "after a call about a dead receiver the stations keep their time, even if i
   expect not coordinator.step(2699, [from_team(900, true)]).is_last
   expect coordinator.step(2700, []).is_last
 }
+
+// One station has to get its five minutes in sessions of two, with gaps of at most five seconds.
+fn with_sessions(turnaround: Second = 2400) -> Coordinator {
+  var plan = Plan { ..plan_for([station("Col", :n)]), turnaround }
+  plan.need = plans.Need { ..plan.need, stations: 1, session_minutes: 2, gap_seconds: 5 }
+  var coordinator = Coordinator(plan)
+  _ = coordinator.step(0, [])
+  coordinator
+}
+
+// Both ends report up to `to`. The station recorded from 600 s on, and saw nothing in the breaks.
+fn with_breaks(breaks: [(Second, Second)], to: Second) -> List<Message> {
+  var observations = List<Observation>()
+  for second in 600..to {
+    is_blocked = breaks.any(((begin, end)) => begin <= second < end)
+    observations.push(Observation {
+      span: Span { from: second, to: second + 1 },
+      satellites: if is_blocked { 0 } else { 0xff },
+    })
+  }
+
+  summary = Summary { ..recorded(to), observations }
+  [from_team(to), :station_reply(StationReply { station: 0, order_number: 1, summary })]
+}
+
+test "the climbers can leave in the second that sessions alone give the minutes" {
+  // A gap of five seconds only has to be made up. After one of six, it needs a whole new session.
+  (resumed, enough_at) = each((845, 905), (846, 966))
+  var coordinator = with_sessions()
+  _ = coordinator.step(enough_at, with_breaks([(840, resumed)], enough_at - 1))
+  expect coordinator.team.last_call is none
+  step = coordinator.step(enough_at + 1, with_breaks([(840, resumed)], enough_at))
+  expect step.to_team?.call == :leave
+}

@@ -3,17 +3,18 @@ import ./overlap { Ledger }
 import ./plans { Direction, Plan }
 
 pub fn has_minutes(plan: Plan, ledger: Ledger, station: Int) -> Bool {
-  ledger.usable_seconds(station) >= plan.need.seconds()
+  ledger.pieces(station).session_seconds >= plan.need.seconds()
 }
 
 pub fn missing_seconds(plan: Plan, ledger: Ledger, station: Int) -> Int {
-  plan.need.seconds() - ledger.usable_seconds(station)
+  plan.need.seconds() - ledger.pieces(station).session_seconds
 }
 
-// Some station in this direction has the stated minutes.
+// Some station in this direction has the stated minutes in sessions.
 pub spec fn is_done(plan: Plan, ledger: Ledger, direction: Direction) -> Bool {
   any i in 0..plan.stations.size {
-    plan.stations[i].direction == direction and ledger.seconds_of(i) >= 60 * Int(plan.need.minutes)
+    plan.stations[i].direction == direction
+      and ledger.session_seconds_of(i) >= 60 * Int(plan.need.minutes)
   }
 }
 

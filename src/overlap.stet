@@ -1,4 +1,5 @@
 // Totals the seconds in which the summit and each station recorded enough of the same satellites.
+import ./sessions { Pieces, Rule }
 import ./spans { Second, Span }
 
 // A set of satellites, with one bit for each.
@@ -26,11 +27,34 @@ proof fn one_more_observed(known: Satellites, observations: [Observation], done:
 // What a receiver is known to have recorded in each second.
 type Track = Map<Second, Satellites>
 
-type Pair { track: Track = Map(), usable: Set<Second> = Set() }
+type Pair { track: Track = Map(), usable: Set<Second> = Set(), pieces: Pieces }
+  claim @pieces.hold(@usable)
+
+// Each summary has all that hasn't yet come, so in a survey the seconds begin to count in order of
+// time. Any other order is right too, but slow.
+fn Pair.count(edit self, second: Second) {
+  claim identical(@track, old @track) and @pieces.rule == old @pieces.rule
+  claim every other: Int {
+    @usable.has(other) == (other == second or (old @usable).has(other))
+  }
+
+  if not @usable.add(second) { return }
+  if @pieces.end_by(second) {
+    @pieces.append(Span { from: second, to: second + 1 })
+  } else {
+    @pieces = Pieces.of(@usable, @pieces.rule)
+  }
+}
 
 // Stations are numbered from 0, in the plan's order.
-pub type Ledger { pub readonly min_satellites: Int, summit: Track, pairs: List<Pair> }
+pub type Ledger {
+  pub readonly min_satellites: Int,
+  pub readonly rule: Rule,
+  summit: Track,
+  pairs: List<Pair>,
+}
   claim @min_satellites >= 1
+  claim every pair in @pairs { pair.pieces.rule == @rule }
   claim every pair in @pairs { is_exact(pair, @summit, @min_satellites) }
 
 spec fn seen(track: Track, second: Int) -> Satellites { track.get(second) else 0 }
@@ -57,11 +81,12 @@ proof fn more_never_shares_less(known: Satellites, more: Satellites, other: Sate
   claim ((known | more) & other).count_ones() >= (known & other).count_ones() by bits
 }
 
-pub fn Ledger.new(stations: Size, min_satellites: Int) -> Ledger {
+pub fn Ledger.new(stations: Size, min_satellites: Int, rule: Rule = Rule {}) -> Ledger {
   require min_satellites >= 1
   claim result.summit.is_empty() and every pair in result.pairs { pair.track.is_empty() }
 
-  Ledger { min_satellites, summit: Map(), pairs: List.filled(stations, Pair {}) }
+  pairs = List.filled(stations, Pair { pieces: Pieces(rule) })
+  Ledger { min_satellites, rule, summit: Map(), pairs }
 }
 
 // Adds satellites to those known for a second, and returns them all.
@@ -86,7 +111,7 @@ fn Ledger.add_summit_second(edit self, second: Second, satellites: Satellites) {
     edit pair = @pairs[station]
     at_station = pair.track.get(second) else continue
     proof more_never_shares_less(seen(before.summit, second), satellites, at_station)
-    if share_enough(at_summit, at_station, @min_satellites) { pair.usable.add(second) }
+    if share_enough(at_summit, at_station, @min_satellites) { pair.count(second) }
   }
 }
 
@@ -95,7 +120,7 @@ fn Ledger.add_station_second(edit self, station: Int, second: Second, satellites
   proof more_never_shares_less(seen(pair.track, second), satellites, seen(@summit, second))
   at_station = note(edit pair.track, second, satellites)
   at_summit = @summit.get(second) else return
-  if share_enough(at_station, at_summit, @min_satellites) { pair.usable.add(second) }
+  if share_enough(at_station, at_summit, @min_satellites) { pair.count(second) }
 }
 
 // The track has gained the part of the observation that comes before `end`, and nothing else.
@@ -197,6 +222,23 @@ pub fn Ledger.usable_spans(self, station: Int) -> List<Span> {
   claim result.sum(span => span.to - span.from) == @seconds_of(station)
 
   spans.of(@pairs[station].usable)
+}
+
+// The sum of the station's sessions.
+pub spec fn Ledger.session_seconds_of(self, station: Int) -> Int {
+  pair = @pairs.get(station) else return 0
+  sessions.total_of(pair.pieces.all, @rule.min_seconds)
+}
+
+pub fn Ledger.pieces(self, station: Int) -> read Pieces {
+  require 0 <= station < @pairs.size
+  claim result.rule == @rule and result.hold(@pairs[station].usable)
+  claim result.session_seconds == @session_seconds_of(station)
+
+  // If any length will do, every second that counts is in a session.
+  claim if @rule.min_seconds == 0 { result.session_seconds == @seconds_of(station) }
+
+  @pairs[station].pieces
 }
 
 // How many of these seconds count for the station.

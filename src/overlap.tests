@@ -1,3 +1,5 @@
+import ./samples { model_pieces, model_total, seconds_in }
+
 fn saw(from: Int, to: Int, satellites: Satellites) -> Observation {
   Observation { span: Span { from, to }, satellites }
 }
@@ -45,8 +47,13 @@ fn is_reported(reports: [Report], source: Source, second: Int, satellite: Int) -
   )
 }
 
-test "the ledger agrees with a count of each satellite" (reports: List<Report>, need: Threshold) {
-  var ledger = Ledger(2, need)
+test "the ledger agrees with a count of each satellite" (
+  reports: List<Report>,
+  need: Threshold,
+  min_seconds: Tick,
+  max_gap: Tick,
+) {
+  var ledger = Ledger(2, need, Rule { min_seconds, max_gap })
   for report in reports {
     observation = saw(report.from, report.from + report.extra + 1, report.satellites)
     match report.source {
@@ -71,5 +78,18 @@ test "the ledger agrees with a count of each satellite" (reports: List<Report>, 
     }
 
     expect listed == expected and ledger.usable_seconds(station) == expected.size
+    pieces = ledger.pieces(station)
+    expect pieces.all.map(piece => seconds_in(piece.spans)) == model_pieces(expected, max_gap)
+    expect pieces.session_seconds == model_total(expected, ledger.rule)
   }
+}
+
+test "a report that fills a gap joins two scraps into a session" {
+  var ledger = Ledger(1, 1, Rule { min_seconds: 10, max_gap: 1 })
+  ledger.add_summit(saw(0, 20, 1))
+  ledger.add_station(0, saw(8, 13, 1))
+  ledger.add_station(0, saw(0, 5, 1))
+  expect ledger.pieces(0).scraps().size == 2 and ledger.pieces(0).session_seconds == 0
+  ledger.add_station(0, saw(6, 7, 1))
+  expect ledger.pieces(0).scraps().is_empty() and ledger.pieces(0).session_seconds == 11
 }

@@ -1,6 +1,7 @@
 // The surveyors' plan, which is all that the coordinator knows before the radio tells it more.
 import json { Json }
 import unicode
+import ./sessions { Rule }
 import ./spans { Second, Time }
 
 // Where a station lies, as seen from the summit. The points go clockwise.
@@ -14,6 +15,7 @@ pub type Minutes = u32
 type SomeMinutes = u32 where it >= 1, "must be at least 1"
 type StationCount = Int where 1 <= it <= 8
 type SatelliteCount = Int where 1 <= it <= 64
+type GapSeconds = Int where 0 <= it <= 60
 
 type Name = Text where is_printable(it), "must be a line of text that isn't blank"
 
@@ -23,9 +25,24 @@ fn is_printable(name: Str) -> Bool {
 
 // What makes the survey a success: this many stations in different directions, each of which has
 // shared this many satellites with the summit for this many minutes.
-pub data Need is Json { stations: StationCount, minutes: SomeMinutes, satellites: SatelliteCount }
+pub data Need {
+  stations: StationCount,
+  minutes: SomeMinutes,
+  satellites: SatelliteCount,
+  session_minutes: SomeMinutes? = none,  // Only pieces that are this long give it those minutes.
+  gap_seconds: GapSeconds? = none,       // A gap that's no longer than this doesn't end a piece.
+}
+  where (session_minutes else 0) <= minutes, "can't have more session_minutes than minutes",
+    gap_seconds is none or session_minutes is not none,
+    "can't have gap_seconds without session_minutes"
+
+pub Need is Json { null_is_none = false }
 
 pub fn Need.seconds(self) -> Int { Int(@minutes) * 60 }
+
+pub fn Need.rule(self) -> Rule {
+  Rule { min_seconds: Int(@session_minutes else 0) * 60, max_gap: @gap_seconds else 0 }
+}
 
 pub data Station {
   name: Name,

@@ -92,3 +92,22 @@ test "a plan is accepted just when it works on a perfect day" (drawn: Drawn) {
   day = survey.run(plan, conditions.ideal(plan), 1, 1_000_000, (_, _) => {})
   expect (plan.fault() is none) == goal.is_met(plan, day.ledger)
 }
+
+// Why the example plan is refused if its need has these fields too.
+fn refusal_with(fields: Str) -> Text { refusal(`"minutes": 20`, `"minutes": 20, ` + fields) }
+
+test "a session may last from a minute to all of the minutes, with gaps of up to a minute" {
+  (minutes, gap) = (each(1, 20), each(0, 60))
+  expect refusal_with("\"session_minutes\": {minutes}, \"gap_seconds\": {gap}") == "accepted"
+}
+
+test "any other session_minutes is refused by name" {
+  value = each("0", "21", "-1", "2.5", "null", `"10"`, "true", "4294967306")
+  expect refusal_with(`"session_minutes": ` + value).contains("session_minutes")
+}
+
+test "any other gap_seconds is refused by name, and so is one with no session_minutes" {
+  value = each("-1", "61", "2.5", "null", `"5"`)
+  expect refusal_with(`"session_minutes": 10, "gap_seconds": ` + value).contains("gap_seconds")
+  expect refusal_with(`"gap_seconds": ` + each("0", "5", "null")).contains("gap_seconds")
+}
