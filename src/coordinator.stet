@@ -23,11 +23,14 @@ pub type Event =
   | reassessed(station: Int, Standing)
   | short_of_stations
   | arrival_changed(Second)
-  | progress(summit_through: Second, usable_seconds: List<(Int, Int)>)
+  | progress(summit_through: Second, totals: List<Total>)
   | called(Call)
   | team_left
   | team_unconfirmed
   | station_unconfirmed(station: Int)
+
+// What a station has in sessions, and the length of its latest piece if that's a scrap.
+pub data Total { station: Int, seconds: Int, scrap: Int? = none }
 
 pub data Step {
   to_team: TeamPoll? = none,
@@ -380,10 +383,11 @@ fn Coordinator.direct_stations(
 fn Coordinator.progress(self, now: Second) -> Event? {
   waited = now - @team.arrival
   if @first_call is not none or waited <= 0 or waited % progress_interval != 0 { return none }
-  var totals = List<(Int, Int)>()
+  var totals = List<Total>()
   for i, contact in @contacts {
-    total = @ledger.usable_seconds(i)
-    if total > 0 or contact.window is not none { totals.push((i, total)) }
+    if @ledger.usable_seconds(i) == 0 and contact.window is none { continue }
+    pieces = @ledger.pieces(i)
+    totals.push(Total { station: i, seconds: pieces.session_seconds, scrap: pieces.latest_scrap() })
   }
 
   :progress(@team.received_through, totals)

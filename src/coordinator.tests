@@ -68,7 +68,8 @@ test "the wait for those who never answer has an end" {
 test "progress is given every five minutes from the arrival" {
   var coordinator = with_two_stations()
   _ = coordinator.step(899, [from_team(840), from_station(0, 1, 780), from_station(1, 1, 899)])
-  expect coordinator.step(900, []).events == [:progress(840, [(0, 180), (1, 240)])]
+  totals: List<Total> = [Total { station: 0, seconds: 180 }, Total { station: 1, seconds: 240 }]
+  expect coordinator.step(900, []).events == [:progress(840, totals)]
 }
 
 test "climbers who don't confirm that they can leave are turned around, and waited for" {
@@ -236,4 +237,14 @@ test "the climbers can leave in the second that sessions alone give the minutes"
   expect coordinator.team.last_call is none
   step = coordinator.step(enough_at + 1, with_breaks([(840, resumed)], enough_at))
   expect step.to_team?.call == :leave
+}
+
+test "progress is of sessions alone, and gives the latest piece if it's a scrap" {
+  (resumed, total) = each(
+    (781, Total { station: 0, seconds: 160, scrap: 119 }),
+    (780, Total { station: 0, seconds: 280 }),
+  )
+  var coordinator = with_sessions()
+  expect coordinator.step(900, with_breaks([(760, resumed)], 900)).events
+    == [:progress(900, [total])]
 }

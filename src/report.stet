@@ -1,17 +1,22 @@
 // The words that the surveyors read.
-import ./coordinator { Event }
+import ./coordinator { Event, Total }
 import ./goal
 import ./overlap { Ledger }
 import ./plans { Plan }
 import ./receiver { Receiver }
-import ./spans { Second, clock_time, timestamp }
+import ./sessions { Piece }
+import ./spans { Second, Span, clock_time, timestamp }
 
 pub fn heading(plan: Plan) -> Text {
   need = plan.need
   stations = need.stations.with_noun("station", "stations in different directions")
   satellites = need.satellites.with_noun("shared satellite", "shared satellites")
-  "Needed: {need.minutes} min of at least {satellites} with {stations}.\n"
-    + "Arrival {timestamp(plan.arrival)}, turnaround {timestamp(plan.turnaround)}.\n\n"
+  var text = "Needed: {need.minutes} min of at least {satellites} with {stations}.\n"
+  if need.session_minutes is some(minutes) {
+    text.add("Sessions: at least {minutes} min, with gaps of at most {need.rule().max_gap} s.\n")
+  }
+
+  text + "Arrival {timestamp(plan.arrival)}, turnaround {timestamp(plan.turnaround)}.\n\n"
 }
 
 pub fn news(plan: Plan, now: Second, event: Event) -> Text {
@@ -37,7 +42,7 @@ pub fn news(plan: Plan, now: Second, event: Event) -> Text {
     :called(:give_up) => "TO THE CLIMBERS: your receiver has given out. Come down now."
     :arrival_changed(arrival) => "Climbers: their arrival is now {timestamp(arrival)}"
     :progress(summit_through, totals) => {
-      parts = totals.map(((i, total)) => "{plan.stations[i].name} {length(total)}")
+      parts = totals.map(total => so_far(plan, total))
       (parts + ["summit reported to {clock_time(summit_through)}"]).join(", ")
     }
     :team_left => "Climbers: confirmed, and on their way down"
@@ -45,6 +50,11 @@ pub fn news(plan: Plan, now: Second, event: Event) -> Text {
   }
 
   "{clock_time(now)}  {words}\n"
+}
+
+fn so_far(plan: Plan, total: Total) -> Text {
+  remark: Text = if total.scrap is some(seconds) { " (latest piece {length(seconds)})" } else { "" }
+  "{plan.stations[total.station].name} {length(total.seconds)}{remark}"
 }
 
 fn title(plan: Plan, index: Int) -> Text {
@@ -55,20 +65,24 @@ fn title(plan: Plan, index: Int) -> Text {
 // Such as 20m05s.
 fn length(seconds: Int) -> Text { "{seconds / 60}m{(seconds % 60).zero_pad(2)}s" }
 
-// The verdict, and then each pair that shared anything, with its spans.
+// The verdict, then each pair that has anything to process, with its spans, and then the scraps.
 pub fn results(plan: Plan, ledger: Ledger) -> Text {
-  var complete = "", short = ""
+  var complete = "", short = "", scraps = ""
   for i in 0..plan.stations.size {
+    pieces = ledger.pieces(i)
     if goal.has_minutes(plan, ledger, i) {
       complete.add(pair(plan, ledger, i))
-    } else if ledger.usable_seconds(i) > 0 {
+    } else if pieces.session_seconds > 0 {
       short.add(pair(plan, ledger, i))
     }
+
+    scraps.add(scrap_line(plan, i, pieces.scraps()))
   }
 
   var text = "\n{verdict(plan, ledger)}\n"
   if not complete.is_empty() { text.add("\nWorth processing:\n{complete}") }
   if not short.is_empty() { text.add("\nShort of {plan.need.minutes} min:\n{short}") }
+  if not scraps.is_empty() { text.add("\nScraps, too short to process:\n{scraps}") }
   text
 }
 
@@ -80,12 +94,30 @@ fn verdict(plan: Plan, ledger: Ledger) -> Text {
 }
 
 fn pair(plan: Plan, ledger: Ledger, index: Int) -> Text {
-  var text = "  Summit + {title(plan, index)}: {length(ledger.usable_seconds(index))}\n"
-  for span in ledger.usable_spans(index) {
-    text.add("    {timestamp(span.from)} to {timestamp(span.to)}  {length(span.seconds())}\n")
+  pieces = ledger.pieces(index)
+  var text = "  Summit + {title(plan, index)}: {length(pieces.session_seconds)}\n"
+  if plan.need.session_minutes is none {
+    for span in ledger.usable_spans(index) { text.add("    {span_line(span)}") }
+  } else {
+    for i, session in pieces.sessions() {
+      text.add("    Session {i + 1}: {length(session.length)}\n")
+      for span in session.spans { text.add("      {span_line(span)}") }
+    }
   }
 
   text
+}
+
+fn span_line(span: Span) -> Text {
+  "{timestamp(span.from)} to {timestamp(span.to)}  {length(span.seconds())}\n"
+}
+
+// This is empty if the pair has no scraps.
+fn scrap_line(plan: Plan, index: Int, scraps: [Piece]) -> Text {
+  if scraps.is_empty() { return "" }
+  total = scraps.sum(scrap => scrap.length)
+  noun = if scraps.size == 1 { "piece" } else { "pieces" }  // with_noun would add commas.
+  "  Summit + {title(plan, index)}: {length(total)} in {scraps.size} {noun}\n"
 }
 
 pub fn batteries(plan: Plan, receivers: [Receiver]) -> Text {

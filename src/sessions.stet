@@ -124,3 +124,9 @@ pub fn Pieces.scraps(self) -> List<Piece> {
 
   @all.filter(piece => not @rule.is_session(piece.length))
 }
+
+// The length of the latest piece, if that's a scrap.
+pub fn Pieces.latest_scrap(self) -> Int? {
+  latest = try @all.last()
+  if @rule.is_session(latest.length) { none } else { latest.length }
+}
