@@ -4,6 +4,7 @@ import ./messages { Order, StationReply, poll_interval }
 import ./outlook { Outlook }
 import ./pace { Pace }
 import ./plans { Station }
+import ./shortfall { Shortfall }
 import ./spans { Second, Span }
 
 pub type Contact {
@@ -79,6 +80,12 @@ pub fn Contact.is_silent(self, now: Second, patience: Int) -> Bool {
   not @is_settled() and now - @quiet_since >= patience
 }
 
+// The first second that it has yet to report, and could record in if it were on.
+fn Contact.unknown_from(self, now: Second, arrival: Second) -> Second {
+  ready_at = max(@power_time(now, arrival) + @warmup, @warm_at)
+  max(ready_at, @received_through)
+}
+
 pub data Forecast { finish: Second, battery_end: Second }
 
 // When it would have its minutes if it were on and all went well, and when its battery would give
@@ -89,14 +96,11 @@ pub fn Contact.forecast(
   now: Second,
   arrival: Second,
   summit_through: Second,
-  missing: Int,
+  missing: Shortfall,
 ) -> Forecast {
-  powered_at = @power_time(now, arrival)
-  ready_at = max(powered_at + @warmup, @warm_at)
-  unknown_from = max(ready_at, @received_through)
   Forecast {
-    finish: @outlook.finish(max(arrival, summit_through), missing, unknown_from),
-    battery_end: max(powered_at, @battery_read_at) + @battery_left,
+    finish: @outlook.finish(max(arrival, summit_through), missing, @unknown_from(now, arrival)),
+    battery_end: max(@power_time(now, arrival), @battery_read_at) + @battery_left,
   }
 }
 
@@ -108,11 +112,12 @@ pub fn Contact.forecast_at(
   now: Second,
   arrival: Second,
   summit_through: Second,
-  missing: Int,
+  missing: Shortfall,
 ) -> Forecast? {
-  in_hand = @outlook.clear_seconds(max(arrival, summit_through))
-  time = if missing <= in_hand { missing } else { in_hand + (try pace.time_for(missing - in_hand)) }
-  @forecast(now, arrival, summit_through, time)
+  at_best = @forecast(now, arrival, summit_through, missing)
+  from = @unknown_from(now, arrival)
+  if at_best.finish <= from { return at_best }
+  Forecast { ..at_best, finish: from + (try pace.time_for(at_best.finish - from)) }
 }
 
 // Returns the message that's due now, if any.

@@ -1,5 +1,6 @@
 import ./receiver { Summary }
 import ./samples { clear_sky, station }
+import ./sessions
 
 const window = Span { from: 600, to: 2400 }
 
@@ -17,7 +18,11 @@ fn reply(sent_at: Second, order_number: Int = 1, battery_left: Int = 3600) -> St
   StationReply { station: 0, order_number, summary }
 }
 
-fn Contact.battery_end(self) -> Second { @forecast(1000, 600, 1000, missing: 300).battery_end }
+fn lacking(missing: Int) -> Shortfall { Shortfall { missing } }
+
+fn Contact.battery_end(self) -> Second {
+  @forecast(1000, 600, 1000, missing: lacking(300)).battery_end
+}
 
 test "an overtaken battery reading doesn't replace a newer one" {
   var contact = ordered_on()
@@ -56,13 +61,15 @@ test "silence is timed from when a station is woken, and a new order doesn't res
 }
 
 test "a station that's asleep has to warm up before it can start on its minutes" {
-  expect asleep().forecast(100, 600, 0, missing: 300) == Forecast { finish: 900, battery_end: 4140 }
-  expect asleep().forecast(1000, 600, 1000, missing: 300)
+  expect asleep().forecast(100, 600, 0, missing: lacking(300))
+    == Forecast { finish: 900, battery_end: 4140 }
+  expect asleep().forecast(1000, 600, 1000, missing: lacking(300))
     == Forecast { finish: 1360, battery_end: 4600 }
 }
 
 test "if the climbers come early, a station that's waiting can switch on now" {
-  expect ordered_on().forecast(300, arrival: 200, summit_through: 0, missing: 300).finish == 660
+  expect ordered_on().forecast(300, arrival: 200, summit_through: 0, missing: lacking(300)).finish
+    == 660
 }
 
 test "a station's own word on when it's warm stands, even if an older reply follows" {
@@ -73,7 +80,7 @@ test "a station's own word on when it's warm stands, even if an older reply foll
     contact.hear(591, answer)
   }
 
-  expect contact.forecast(591, 600, 540, missing: 300).finish == 950
+  expect contact.forecast(591, 600, 540, missing: lacking(300)).finish == 950
 }
 
 // It has reported up to 800 s, and had enough satellites only in this stretch.
@@ -86,20 +93,40 @@ fn clear_only(from: Second, to: Second) -> Contact {
 
 test "seconds that either end has yet to report are taken to be good" {
   contact = clear_only(600, 800)
-  expect contact.forecast(1000, 600, summit_through: 700, missing: 100).finish == 800
-  expect contact.forecast(1000, 600, summit_through: 960, missing: 100).finish == 900
+  expect contact.forecast(1000, 600, summit_through: 700, missing: lacking(100)).finish == 800
+  expect contact.forecast(1000, 600, summit_through: 960, missing: lacking(100)).finish == 900
 }
 
 test "seconds that the station says it missed aren't, even before the summit reports them" {
-  expect clear_only(770, 800).forecast(1000, 600, summit_through: 700, missing: 100).finish == 870
+  expect clear_only(770, 800).forecast(1000, 600, summit_through: 700, missing: lacking(100)).finish
+    == 870
 }
 
 test "nor are those before the climbers arrive" {
-  expect clear_only(600, 800).forecast(801, 750, summit_through: 0, missing: 100).finish == 850
+  expect clear_only(600, 800).forecast(801, 750, summit_through: 0, missing: lacking(100)).finish
+    == 850
 }
 
 test "a station that was stopped keeps the seconds that the summit has yet to report" {
   var contact = clear_only(600, 800)
   contact.order(801, none)
-  expect contact.forecast(1000, 600, summit_through: 600, missing: 300).finish == 1160
+  expect contact.forecast(1000, 600, summit_through: 600, missing: lacking(300)).finish == 1160
+}
+
+// It has a session that ended at `latest_end`, and lacks 30 s. Sessions last 120 s.
+fn nearly_done(latest_end: Second) -> Shortfall {
+  rule = sessions.Rule { min_seconds: 120, max_gap: 5 }
+  Shortfall { missing: 30, rule, latest_length: 270, latest_end }
+}
+
+test "seconds that are taken to be good continue the latest piece, or else begin a new one" {
+  expect clear_only(705, 800).forecast(801, 600, 700, nearly_done(700)).finish == 735
+  expect clear_only(706, 800).forecast(801, 600, 700, nearly_done(700)).finish == 826
+  expect clear_only(706, 794).forecast(801, 600, 700, nearly_done(700)).finish == 920
+}
+
+test "a station that was stopped needs a whole session once it's warm again" {
+  var contact = clear_only(600, 800)
+  contact.order(801, none)
+  expect contact.forecast(801, 600, 800, nearly_done(800)).finish == 801 + 60 + 120
 }

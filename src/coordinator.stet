@@ -236,7 +236,7 @@ fn Coordinator.call_team(edit self, now: Second, edit events: List<Event>) -> Te
 
 fn Coordinator.assess(self, now: Second, index: Int) -> Candidate {
   contact = @contacts[index]
-  missing = goal.missing_seconds(@plan, @ledger, index)
+  missing = goal.missing(@plan, @ledger, index)
   forecast = contact.forecast(now, @team.arrival, @team.received_through, missing)
   is_still_gathering = forecast.finish > contact.received_through
   sky = @skies[index]
@@ -301,7 +301,7 @@ fn Coordinator.judge_paces(edit self, now: Second) {
     if sky.pace.is_perfect() {
       sky.is_slow = false
     } else if not sky.is_slow {
-      missing = goal.missing_seconds(@plan, @ledger, i)
+      missing = goal.missing(@plan, @ledger, i)
       forecast = contact.forecast_at(sky.pace, now, @team.arrival, @team.received_through, missing)
       would_finish =
         forecast is some(times) and times.finish <= min(@plan.turnaround, times.battery_end)

@@ -248,3 +248,16 @@ test "progress is of sessions alone, and gives the latest piece if it's a scrap"
   expect coordinator.step(900, with_breaks([(760, resumed)], 900)).events
     == [:progress(900, [total])]
 }
+
+// How the station is judged when a break has ended its session, which lacks a minute.
+fn standing_after_break(turnaround: Second) -> Standing {
+  var coordinator = with_sessions(turnaround)
+  _ = coordinator.step(871, with_breaks([(840, 870)], 870))
+  coordinator.standings[0]
+}
+
+test "after a break, it's a whole new session that has to fit, and to fit at the station's pace" {
+  // A sixth of its latest chances were lost, so the session's 120 s take 144 s.
+  expect standing_after_break(989) == :too_late and standing_after_break(990) == :slow
+  expect standing_after_break(1013) == :slow and standing_after_break(1014) == :sound
+}

@@ -1,13 +1,14 @@
 // Decides whether the survey has enough data.
 import ./overlap { Ledger }
 import ./plans { Direction, Plan }
+import ./shortfall { Shortfall }
 
 pub fn has_minutes(plan: Plan, ledger: Ledger, station: Int) -> Bool {
   ledger.pieces(station).session_seconds >= plan.need.seconds()
 }
 
-pub fn missing_seconds(plan: Plan, ledger: Ledger, station: Int) -> Int {
-  plan.need.seconds() - ledger.pieces(station).session_seconds
+pub fn missing(plan: Plan, ledger: Ledger, station: Int) -> Shortfall {
+  Shortfall(plan.need.seconds(), ledger.pieces(station))
 }
 
 // Some station in this direction has the stated minutes in sessions.

@@ -1,6 +1,7 @@
 // What a station's own reports say about its sky. A second can't count without the summit's report,
 // but one in which the station had too few satellites never will.
 import ./receiver { Summary }
+import ./shortfall { Shortfall }
 import ./spans { Second, Span }
 
 pub type Outlook {
@@ -37,14 +38,16 @@ fn seconds_since(stretches: [Span], from: Second) -> Int {
   stretches.sum(span => span.since(from)?.seconds() else 0)
 }
 
-// When it has this many clear seconds since `from`, if its sky is clear from `unknown_from` on.
-pub fn Outlook.finish(self, from: Second, seconds: Int, unknown_from: Second) -> Second {
-  var missing = seconds
+// When its clear seconds since `from` make up what's missing, if its sky is clear from
+// `unknown_from` on.
+pub fn Outlook.finish(self, from: Second, missing: Shortfall, unknown_from: Second) -> Second {
+  var left = missing
   for span in @clear {
     part = span.since(from) else continue
-    if part.seconds() >= missing { return part.from + missing }
-    missing -= part.seconds()
+    finish = left.finish(part.from)
+    if finish <= part.to { return finish }
+    left.assume(part)
   }
 
-  unknown_from + missing
+  left.finish(unknown_from)
 }

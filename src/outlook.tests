@@ -1,4 +1,6 @@
 import ./overlap { Observation }
+import ./samples { model_total }
+import ./sessions { Rule }
 
 type Sky = off | three_satellites | four_satellites
 type Skies = List<Sky> where it.size <= 12
@@ -25,6 +27,8 @@ test "it agrees with a count of seconds, however summaries repeat or overtake ea
   earlier: List<Tick>,
   from: Tick,
   wanted: Wanted,
+  min_seconds: Tick,
+  max_gap: Tick,
 ) {
   var outlook = Outlook(4, 0)
   for through in earlier + [12] + earlier { outlook.add(summary_of(skies, through)) }
@@ -35,5 +39,12 @@ test "it agrees with a count of seconds, however summaries repeat or overtake ea
   expect outlook.blind_seconds(from) == seconds.count(i => skies[i] is :three_satellites)
 
   hoped_for = clear + List.filled_by(12, i => 100 + i)
-  expect outlook.finish(from, wanted, unknown_from: 100) == hoped_for[wanted - 1] + 1
+  expect outlook.finish(from, Shortfall { missing: wanted }, unknown_from: 100)
+    == hoped_for[wanted - 1] + 1
+
+  // With sessions, the seconds that it has yet to report may continue its clear ones.
+  rule = Rule { min_seconds, max_gap }
+  good = clear + List.filled_by(12, i => 12 + i)
+  last = good.first_where(end => model_total(good.filter(i => i <= end), rule) >= wanted)
+  expect outlook.finish(from, Shortfall { missing: wanted, rule }, unknown_from: 12) - 1 == last
 }
