@@ -1,6 +1,7 @@
 // Turns what's heard into orders and news, a second at a time. It uses no radio and no clock.
 part coordinator_rules
 
+import ./breaks { Breaks }
 import ./contact { Contact }
 import ./goal
 import ./messages { Call, Message, Node, Order, TeamPoll }
@@ -42,6 +43,7 @@ pub data Step {
 type Sky {
   judged_through: Second,
   pace: Pace,
+  breaks: Breaks,
   is_slow: Bool = false,
   is_poor: Bool = false,   // By what it shares with the summit.
   is_blind: Bool = false,  // By its own reports alone.
@@ -88,6 +90,7 @@ pub fn Coordinator.new(plan: Plan) -> Coordinator {
     skies: List.filled(plan.stations.size, Sky {
       judged_through: plan.start,
       pace: Pace(plan.patience, plan.start),
+      breaks: Breaks(),
     }),
     standings: List.filled(plan.stations.size, Standing.sound),
   }
@@ -250,6 +253,8 @@ fn Coordinator.assess(self, now: Second, index: Int) -> Candidate {
     :poor_sky
   } else if sky.is_slow {
     :slow
+  } else if sky.breaks.has_broken_off {
+    :broken_off
   } else {
     :sound
   }
@@ -310,6 +315,12 @@ fn Coordinator.judge_paces(edit self, now: Second) {
   }
 }
 
+fn Coordinator.judge_breaks(edit self) {
+  for i, edit sky in @skies {
+    sky.breaks.catch_up(@ledger, i, min(@contacts[i].received_through, @team.received_through))
+  }
+}
+
 // Returns whether each station should be on.
 fn Coordinator.choose_stations(edit self, now: Second, edit events: List<Event>) -> List<Bool> {
   claim result.size == @contacts.size
@@ -324,6 +335,7 @@ fn Coordinator.choose_stations(edit self, now: Second, edit events: List<Event>)
   @judge_skies()
   @judge_outlooks()
   @judge_paces(now)
+  @judge_breaks()
   done = goal.done_directions(@plan, @ledger)
   candidates = List.filled_by(@contacts.size, i => @assess(now, i))
   for i, candidate in candidates {

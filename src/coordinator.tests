@@ -261,3 +261,33 @@ test "after a break, it's a whole new session that has to fit, and to fit at the
   expect standing_after_break(989) == :too_late and standing_after_break(990) == :slow
   expect standing_after_break(1013) == :slow and standing_after_break(1014) == :sound
 }
+
+test "a station that breaks off isn't counted on until it has a session" {
+  var coordinator = with_sessions()
+  expect coordinator.step(665, with_breaks([(660, 666)], 665)).events.is_empty()
+  expect coordinator.step(666, with_breaks([(660, 666)], 666)).events
+    == [:reassessed(0, :broken_off), :short_of_stations]
+  expect coordinator.step(785, with_breaks([(660, 666)], 785)).events.is_empty()
+  expect coordinator.step(786, with_breaks([(660, 666)], 786)).events == [:reassessed(0, :sound)]
+}
+
+test "a break is judged only once both ends have reported it" {
+  var coordinator = with_sessions()
+  _ = coordinator.step(661, with_breaks([], 660))
+  both = with_breaks([(660, 666)], 670)
+  expect coordinator.step(671, [both[each(0, 1)]]).events.is_empty()
+  expect coordinator.step(672, both).events.has(:reassessed(0, :broken_off))
+}
+
+test "any other reason is given before breaking off" {
+  // After the shorter break it lacks 230 s, which take 276 s at its pace.
+  (turnaround, resumed, standing) = each(
+    (1080, 720, Standing.broken_off),
+    (1060, 720, Standing.slow),
+    (1019, 720, Standing.too_late),
+    (2400, 781, Standing.poor_sky),
+  )
+  var coordinator = with_sessions(turnaround)
+  _ = coordinator.step(791, with_breaks([(690, resumed)], 790))
+  expect coordinator.standings[0] == standing
+}

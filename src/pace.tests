@@ -1,31 +1,7 @@
-import ./overlap { Observation, Satellites }
-import ./spans { Span }
-
-// What each end recorded in a second, if anything. Two shared satellites are enough.
-table Kind       | at_summit: Satellites? | at_station: Satellites? {
-  good           | 0b011                  | 0b011
-  blocked        | 0b011                  | 0
-  unshared       | 0b011                  | 0b110
-  station_off    | 0b011                  | none
-  summit_clouded | 0b001                  | 0b011
-  summit_off     | none                   | 0b011
-}
+import ./samples { Kind, ledger_of }
 
 type Tick = Int where 0 <= it <= 30
 type SampleSize = Int where 1 <= it <= 4
-
-fn ledger_of(kinds: [Kind]) -> Ledger {
-  var ledger = Ledger(1, min_satellites: 2)
-  for second, kind in kinds {
-    span = Span { from: second, to: second + 1 }
-    if kind.at_summit is some(satellites) { ledger.add_summit(Observation { span, satellites }) }
-    if kind.at_station is some(satellites) {
-      ledger.add_station(0, Observation { span, satellites })
-    }
-  }
-
-  ledger
-}
 
 fn pace_of(kinds: [Kind]) -> Pace {
   var pace = Pace(3, 0)

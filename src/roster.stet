@@ -12,6 +12,7 @@ pub table Standing | description: Str {
   low_battery      | "hasn't the battery to get its minutes"
   too_late         | "can't get its minutes before the turnaround"
   slow             | "is gathering too slowly"
+  broken_off       | "broke off short of a session"
 }
 
 pub data Candidate {
@@ -147,7 +148,9 @@ pub fn choose(candidates: [Candidate], done: [Direction], needed: Int) -> Roster
   )
   prove every i in 0..candidates.size { should_be_on[i] == should_run(candidates, done, needed, i) }
   prove every i, candidate in candidates {
-    if candidate.is_sleeping_reserve() and candidate.standing is not :slow and should_be_on[i] {
+    if candidate.is_sleeping_reserve()
+        and candidate.standing is not :slow | :broken_off
+        and should_be_on[i] {
       not is_covered(candidate.direction, candidates, done, should_be_on.with_item_at(i, false))
         and directions_covered(candidates, done, should_be_on.with_item_at(i, false)) < needed
     }
@@ -164,7 +167,7 @@ pub fn choose(candidates: [Candidate], done: [Direction], needed: Int) -> Roster
 fn is_worth_running(candidate: Candidate, has_place: Bool, is_gap: Bool) -> Bool {
   if not candidate.is_reserve { return true }
   match candidate.standing {
-    :sound | :slow => has_place
+    :sound | :slow | :broken_off => has_place
     :silent => candidate.is_on  // It may be only the radio that's down.
     :poor_sky => is_gap         // The sky may clear.
     :low_battery | :too_late => is_gap and candidate.is_on

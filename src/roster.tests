@@ -96,8 +96,8 @@ test "a reserve in trouble doesn't run for a direction that a sound station cove
   expect chosen([primary(:n), primary(:s, :silent), troubled]) == [0, 1]
 }
 
-test "a slow reserve stays on beside the one that's woken for it, until that's ahead" {
-  slow = Candidate { ..reserve(:e, 1000, is_on: true), standing: :slow }
+test "a slow or broken-off reserve stays on beside the one woken for it, until that's ahead" {
+  slow = Candidate { ..reserve(:e, 1000, is_on: true), standing: each(Standing.slow, :broken_off) }
   side = each(Direction.e, :w)
   expect chosen([primary(:n), slow, reserve(side, 999)]) == [0, 1, 2]
   expect chosen([primary(:n), slow, reserve(side, 1001, is_on: true)]) == [0, 1, 2]
@@ -109,7 +109,7 @@ test "one slow station doesn't push out another" {
   expect chosen([primary(:n), primary(:s, :slow), slow]) == [0, 1, 2]
 }
 
-test "a station's slowness stops nobody, and doesn't change whether it runs itself" (
+test "slowness or breaking off stops nobody, and doesn't change whether the station runs" (
   candidates: List<Candidate>,
   done: Direction?,
   needed: Needed,
@@ -119,9 +119,11 @@ test "a station's slowness stops nobody, and doesn't change whether it runs itse
     var judged = copy candidates
     judged[i].standing = :sound
     if_sound = choose(judged, finished, needed).should_be_on
-    judged[i].standing = :slow
-    if_slow = choose(judged, finished, needed).should_be_on
-    expect if_slow[i] == if_sound[i]
-    for other, was_on in if_sound { expect if_slow[other] or not was_on }
+    for doubt in [Standing.slow, :broken_off] {
+      judged[i].standing = doubt
+      if_doubted = choose(judged, finished, needed).should_be_on
+      expect if_doubted[i] == if_sound[i]
+      for other, was_on in if_sound { expect if_doubted[other] or not was_on }
+    }
   }
 }

@@ -75,7 +75,7 @@ pub spec fn should_run(
   could_fill_gap = are_too_few(candidates, done, needed)
     and not is_within_reach(candidate.direction, candidates, done)
   match candidate.standing {
-    :sound | :slow => is_needed(candidates, done, needed, station)
+    :sound | :slow | :broken_off => is_needed(candidates, done, needed, station)
     :silent => candidate.is_on
     :poor_sky => could_fill_gap
     :low_battery | :too_late => could_fill_gap and candidate.is_on
@@ -95,8 +95,8 @@ pub spec fn covers_what_it_can(
 }
 
 // Each reserve that's woken could finish. Without it there would be too few directions, and its own
-// would be one of those missing. A slow one has to be needed just as a sound one would, which
-// leaves out the reserves that are woken because it's slow.
+// would be one of those missing. One that's slow or has broken off has to be needed just as a sound
+// one would, which leaves out the reserves that are woken because it's in doubt.
 pub spec fn wakes_none_in_vain(
   candidates: [Candidate],
   done: [Direction],
@@ -105,7 +105,7 @@ pub spec fn wakes_none_in_vain(
 ) -> Bool {
   every i, candidate in candidates {
     if candidate.is_reserve and not candidate.is_on and marked.get(i) == true {
-      if candidate.standing is :slow {
+      if candidate.standing is :slow | :broken_off {
         is_needed(candidates, done, needed, i)
       } else {
         candidate.standing is :sound | :poor_sky

@@ -1,5 +1,5 @@
 // Plans and data for the tests to share.
-import ./overlap { Observation }
+import ./overlap { Ledger, Observation, Satellites }
 import ./plans { Direction, Need, Plan, Station }
 import ./sessions { Rule }
 import ./spans { Second, Span }
@@ -46,4 +46,27 @@ pub fn model_pieces(seconds: [Second], max_gap: Int) -> List<List<Second>> {
 pub fn model_total(seconds: [Second], rule: Rule) -> Int {
   sizes = model_pieces(seconds, rule.max_gap).map(piece => piece.size)
   sizes.filter(size => size >= rule.min_seconds).sum()
+}
+
+// What each end recorded in a second, if anything. Two shared satellites are enough.
+pub table Kind   | at_summit: Satellites? | at_station: Satellites? {
+  good           | 0b011                  | 0b011
+  blocked        | 0b011                  | 0
+  unshared       | 0b011                  | 0b110
+  station_off    | 0b011                  | none
+  summit_clouded | 0b001                  | 0b011
+  summit_off     | none                   | 0b011
+}
+
+pub fn ledger_of(kinds: [Kind], rule: Rule = Rule {}) -> Ledger {
+  var ledger = Ledger(1, min_satellites: 2, rule: rule)
+  for second, kind in kinds {
+    span = Span { from: second, to: second + 1 }
+    if kind.at_summit is some(satellites) { ledger.add_summit(Observation { span, satellites }) }
+    if kind.at_station is some(satellites) {
+      ledger.add_station(0, Observation { span, satellites })
+    }
+  }
+
+  ledger
 }
