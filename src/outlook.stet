@@ -35,15 +35,20 @@ pub fn Outlook.clear_seconds(self, from: Second) -> Int { seconds_since(@clear, 
 pub fn Outlook.blind_seconds(self, from: Second) -> Int { seconds_since(@blind, from) }
 
 fn seconds_since(stretches: [Span], from: Second) -> Int {
-  stretches.sum(span => span.since(from)?.seconds() else 0)
+  ending_after(stretches, from).sum(span => span.to - max(span.from, from))
+}
+
+// There may be thousands of earlier ones, and this is asked in every second.
+fn ending_after(stretches: [Span], from: Second) -> [Span] {
+  stretches[stretches.partition_point(span => span.to <= from)..]
 }
 
 // When its clear seconds since `from` make up what's missing, if its sky is clear from
 // `unknown_from` on.
 pub fn Outlook.finish(self, from: Second, missing: Shortfall, unknown_from: Second) -> Second {
   var left = missing
-  for span in @clear {
-    part = span.since(from) else continue
+  for span in ending_after(@clear, from) {
+    part = Span { from: max(span.from, from), to: span.to }
     finish = left.finish(part.from)
     if finish <= part.to { return finish }
     left.assume(part)
