@@ -1,7 +1,7 @@
 import ./conditions { Climbers, Period, Site }
 import ./goal
 import ./roster
-import ./samples { plan_for, station }
+import ./samples { model_pieces, model_total, plan_for, seconds_in, station }
 import ./spans { Span }
 
 data Run { outcome: Outcome, news: List<(Second, Event)> }
@@ -132,6 +132,7 @@ fn has_summit_given_out(plan: Plan, mountain: Conditions, now: Second) -> Bool {
 
 fn check_promises(plan: Plan, mountain: Conditions, day: Run) {
   left_at = day.time_of(:called(:leave))
+  rule = plan.need.rule()
   var done_at_leaving = Set<plans.Direction>()
   for i, device in day.outcome.stations {
     truth = truly_shared(day.outcome.summit, device)
@@ -142,12 +143,15 @@ fn check_promises(plan: Plan, mountain: Conditions, day: Run) {
 
     expect Set.of(truth).has_all(Set.of(listed)) and listed.size == day.totals()[i]
 
+    expect day.outcome.ledger.pieces(i).sessions().map(session => seconds_in(session.spans))
+      == model_pieces(listed, rule.max_gap).filter(piece => piece.size >= rule.min_seconds)
+
     // If both have signed off, nothing on their cards is missing.
     if day.time_of(:team_left) is not none and day.time_of(:station_unconfirmed(i)) is none {
       expect listed == truth
     }
 
-    if left_at is some(time) and truth.count(second => second < time) >= 300 {
+    if left_at is some(time) and model_total(truth.filter(second => second < time), rule) >= 300 {
       done_at_leaving.add(plan.stations[i].direction)
     }
   }
@@ -571,4 +575,77 @@ test "climbers who are back on the air within 15 minutes of the turnaround hear 
   day = play(plan, Conditions { summit, stations: [Site {}, Site {}] })
   expect day.time_of(:called(:turn_around)) == 2400
   expect day.time_of(:team_left) == back_at.round_up(20) + 2 and day.totals() == [1800, 1800]
+}
+
+type SessionMinutes = u32 where 1 <= it <= 5
+type Gap = Int where 0 <= it <= 60
+type Flicker = Int where 1 <= it <= 70
+type ClearSpell = Int where 1 <= it <= 320
+
+fn with_sessions(session_minutes: SessionMinutes, gap_seconds: Gap) -> Plan {
+  var plan = with_reserves()
+  plan.need = plans.Need { ..plan.need, session_minutes, gap_seconds }
+  plan
+}
+
+test "with sessions too, whatever the mountain does, the promises hold" (
+  session_minutes: SessionMinutes,
+  gap_seconds: Gap,
+  sites: [(Troubles, (ClearSpell, Flicker)?); 5],
+  seed: u8,
+) {
+  set_time_limit(120s)
+  drawn = sites.map(((troubles, flicker)) => {
+    var site = site_with(troubles)
+    if flicker is some((clear, lost)) {
+      site.sky_blocked += showery(600, clear + lost, lost).sky_blocked
+    }
+
+    site
+  })
+
+  plan = with_sessions(session_minutes, gap_seconds)
+  mountain = Conditions { summit: drawn[0], stations: drawn[1..] }
+  check_promises(plan, mountain, play(plan, mountain, seed))
+}
+
+test "with sessions too, whatever befalls one station, the climbers get their data" (
+  session_minutes: SessionMinutes,
+  gap_seconds: Gap,
+  troubles: Troubles,
+  clear: ClearSpell,
+  lost: Flicker,
+) {
+  set_time_limit(120s)
+  var hut = site_with(troubles)
+  hut.sky_blocked += showery(600, clear + lost, lost).sky_blocked
+  plan = with_sessions(session_minutes, gap_seconds)
+  day = play(plan, Conditions { stations: [Site {}, hut, Site {}, Site {}] })
+  expect goal.is_met(plan, day.outcome.ledger)
+}
+
+test "a station that gathers only scraps is replaced, though most of its seconds count" {
+  plan = with_sessions(2, gap_seconds: 3)
+  day = play(plan, Conditions { stations: [Site {}, showery(600, 10, 4), Site {}, Site {}] })
+  expect day.standings_of(1) == [:broken_off] and day.time_of(:woken(3, window)) == 662
+
+  // The reserve has its minutes at 1,023 s, and saves them on the next minute.
+  expect day.time_of(:called(:leave)) == 1084
+}
+
+test "no reserve is woken for gaps that are allowed, or for breaks in the summit's sky" (
+  gap_seconds: Gap,
+  clear: ClearSpell,
+) {
+  set_time_limit(120s)
+  plan = with_sessions(5, gap_seconds)
+  summit = Site { sky_blocked: during(600 + clear, 600 + clear + gap_seconds + 1) }
+  hut = if gap_seconds == 0 { Site {} } else { showery(600, 200, gap_seconds) }
+  for mountain in [
+    Conditions { summit, stations: List.filled(4, Site {}) },
+    Conditions { stations: [Site {}, hut, Site {}, Site {}] },
+  ] {
+    day = play(plan, mountain)
+    expect day.time_of(:called(:leave)) is not none and day.battery_used()[2..] == [0, 0]
+  }
 }
