@@ -235,7 +235,8 @@ pub fn Ledger.pieces(self, station: Int) -> read Pieces {
   claim result.rule == @rule and result.hold(@pairs[station].usable)
   claim result.session_seconds == @session_seconds_of(station)
 
-  // If any length will do, every second that counts is in a session.
+  // Bridging a gap never makes up time. If any length will do, none is lost either.
+  claim result.session_seconds <= @seconds_of(station)
   claim if @rule.min_seconds == 0 { result.session_seconds == @seconds_of(station) }
 
   @pairs[station].pieces

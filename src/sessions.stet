@@ -19,7 +19,11 @@ pub type Piece { pub readonly spans: List<Span>, pub readonly length: Int }
   claim @spans.size > 0 and spans.are_apart(@spans)
   claim @length == @spans.sum(span => span.to - span.from)
 
-pub fn Piece.end(self) -> Second { @spans[@spans.size - 1].to }
+pub fn Piece.end(self) -> Second {
+  claim @spans.any(span => span.to == result) and every span in @spans { span.to <= result }
+
+  @spans[@spans.size - 1].to
+}
 
 fn Piece.append(edit self, span: Span) {
   require span.from >= @end()
