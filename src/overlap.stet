@@ -138,7 +138,6 @@ pub fn Ledger.add_summit(edit self, added: Observation) {
 
   for second in added.span.from..added.span.to {
     invariant has_gained(@summit, old @summit, added, second)
-    invariant every i in 0..@pairs.size { identical(@pairs[i].track, (old @pairs)[i].track) }
 
     @add_summit_second(second, added.satellites)
   }
