@@ -22,7 +22,7 @@ None.
 - Data is safely recorded once it's saved on the receiver's card, and described in a summary that has reached the coordinator.
 - A plan is refused if it couldn't work on a perfect day: its minutes don't fit before the turnaround, too few directions have a station with the battery and the time to finish, or a main station can't be warm by the arrival. Whether the sky has that many satellites isn't checked.
 - A span includes its first time and not its last. Only pairs with the summit are listed. Those that fall short are listed apart, and those with nothing are left out.
-- With `session_minutes`, the heading gives the rule and every total is of sessions alone. A pair's sessions are numbered in order of time, each above its spans, and a pair with none is left out. Scraps are only totaled and counted, for each pair in the plan's order, just before the batteries.
+- With `session_minutes`, the heading gives the rule and every total is of sessions alone. A pair's sessions are numbered in order of time, each above its spans, and a pair with none is left out. Scraps are only totaled and counted, for each pair in the plan's order, just before the batteries. The count has no commas, even in the thousands.
 - A progress line names the stations that are on or have any second that counts, and gives the length of a station's latest piece if that's a scrap.
 - If two reports of one receiver differ about a second, it recorded the satellites of both.
 - A receiver saves on each minute and when it's told to stop. A failure loses what came since. Warming up uses the battery, and the radio doesn't.

@@ -16,12 +16,17 @@ See [examples/plan.json](examples/plan.json). Times are RFC 3339, and are printe
 | Field | Meaning |
 |-|-|
 | `start`, `arrival`, `turnaround` | When the coordinator comes on the air, when the summit receiver should begin recording, and when the climbers must come down |
-| `need` | How many `stations` in different directions must each have how many `minutes`, with at least how many `satellites` shared with the summit |
+| `need` | How many `stations` in different directions must each have how many `minutes`, with at least how many `satellites` shared with the summit. It may have `session_minutes`, from 1 to `minutes`, and then `gap_seconds` (0), up to 60 |
 | `stations` | Each has a `name`, a `direction` (N, NE, E, SE, S, SW, W or NW) and `battery_minutes`. It may have `warmup_minutes` (2) and `reserve` (false) |
 | `patience_minutes` (5) | How long a station may be silent before it's no longer counted on, and how much of its recording its sky and pace are judged by |
 | `collect_minutes` (15) | How long to wait for late summaries at the end. Climbers who don't answer are called for this long after the turnaround, or for 15 minutes if that's longer |
 
 A reserve is also woken for a station that wouldn't finish at its recent pace. Pace is a guess: trouble that starts late can still fail a tight day.
+
+### Sessions
+Processing needs long, unbroken stretches, and `session_minutes` says how long. A pair's spans that are at most `gap_seconds` apart make one piece, and the gaps add nothing to its length. A piece of at least `session_minutes` is a session, and only sessions give a station its minutes. The results list each session with its spans. Shorter pieces are scraps, which are only totaled. Without `session_minutes`, every second that counts will do.
+
+After a break, a station needs a whole new session, however little it lacks. If it loses its own sky short of a session, for longer than `gap_seconds`, it has broken off, and isn't counted on until it has a new session. It runs on, and a reserve is woken beside it if one is needed. That's a guess too: a late break can still fail a tight day.
 
 ## The conditions
 This optional file says what goes wrong, which the coordinator learns only by radio. See [examples/storm.json](examples/storm.json). `climbers` has their real `arrival`, and `known_at`, the time from which they know it. `summit`, and each of `stations` by name, may have these:
@@ -41,7 +46,9 @@ The proofs are about one step of one task at a time, and cover the steps that do
 - A receiver's summary has only what's on its card, and leaves out only what it has been told has arrived. What's on a card stays there. Each reply carries that summary, and a station's carries its own number.
 - The coordinator's record starts empty, and gains exactly what it hears, each summary for the receiver that it names. It tells a receiver that its data has arrived only as far as that receiver's own replies reached.
 - A second counts exactly when that record has enough of the same satellites for the summit and the station. It counts once, however reports overlap and in whatever order they come.
-- A pair's spans cover exactly the seconds that count. They're in order, never overlap or touch, and add up to the pair's total.
+- A pair's spans cover exactly the seconds that count. They're in order, never overlap or touch, and add up to their number.
+- A pair's pieces hold exactly those seconds too, each once and in order of time. No gap within a piece is longer than `gap_seconds`, and every gap between two is. Its sessions are all the pieces that last `session_minutes`, and no others. Printing them is only tested.
+- A station's minutes are the sum of its sessions. That's never more than the seconds that count, and is all of them if the plan has no `session_minutes`.
 
 **The climbers**
 - Success means the stated number of different directions, each with a station that has its minutes.
@@ -55,11 +62,11 @@ The proofs are about one step of one task at a time, and cover the steps that do
 These take each station's standing (sound, silent and so on) and its expected finish as given. Judging those is only tested.
 - After every step, the stations that are meant to be on are exactly those that the rules in NOTES.md call for. None is, in a direction that has its minutes, or once the climbers have been called or can't arrive in time.
 - Otherwise, they either cover enough directions with finished or sound stations, or cover every direction that has a sound one.
-- No reserve is woken that's judged to be silent, or unable to finish even at a perfect pace. One is woken only if there would be too few directions without it, and its own would be one of those missing. The exception is a slow reserve, which is woken just when it would be if it were sound, even if another that's woken beside it fills the gap.
+- No reserve is woken that's judged to be silent, or unable to finish even at a perfect pace. One is woken only if there would be too few directions without it, and its own would be one of those missing. The exception is a reserve that's slow or has broken off, which is woken just when it would be if it were sound, even if another that's woken beside it fills the gap.
 - A change of orders is sent in the same step, with a higher number, unless the station has already confirmed that number. A station takes up or drops a recording window only for an order that it has just heard, and keeps to the highest-numbered one. An overtaken reply doesn't undo a confirmation or replace a newer battery reading.
 
 ## What's only tested
-- Judging which stations are sound or slow and when each would finish, and having stations warm in time. So it's only tested that a failure is noticed while a reserve can still help.
+- Judging which stations are sound, slow or broken off and when each would finish, and having stations warm in time. So it's only tested that a failure is noticed while a reserve can still help.
 - Repeating calls and orders, how long the stations are waited for, that the survey does end, that a receiver which has given out does say so, and that the climbers do stop when they're called.
 - That the clock wakes the coordinator in every second, that the radio changes no message, and that the stations and climbers act on each one that they hear. So it's only tested from end to end that the listed spans really are on both receivers' cards and that none is lost, on generated days of lost messages, snow, cold batteries and failures.
 - That the order in which the tasks run changes nothing.
