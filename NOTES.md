@@ -1,18 +1,19 @@
 # Notes
 
 ## Open questions
-None.
+- Is it acceptable that a long `summit_poll_minutes` also delays a reserve? A station's pace and its breaks are judged on seconds that both ends have reported, so they're noticed only at the climbers' next summary, and that can fail a day which a reserve would have saved. The ticket doesn't list this among the costs that it accepts, but it fixes both how often the climbers are asked and how stations are judged. So for now the reserve waits for that summary.
 
 ## Rules that must always hold
 1. A second counts only if the summit and the station both recorded enough of the same satellites in it.
 2. No second counts twice, and none is lost, however reports overlap, repeat or overtake each other.
 3. We're told that there's enough only when the stated number of stations, in different directions, each have their minutes, and then we're told at once, unless we've already confirmed a call. If the plan asks for sessions, they alone give a station its minutes.
-4. Until we confirm a call, the turnaround message is sent on time and repeated, however little has been collected, whatever `collect_minutes` is, and even if output is lost.
+4. Until we confirm a call, the turnaround message is sent on time and repeated, however little has been collected, whatever `collect_minutes` and `summit_poll_minutes` are, and even if output is lost.
 5. When a station fails, is slow or has broken off, and too few directions are left, a reserve that can help is woken.
 6. No battery is spent on a direction that already has its minutes, or on a reserve that isn't needed.
 7. Every span that we're told to process really is on both receivers' cards.
 8. Without enough data, we're called down before the turnaround only if our receiver really has given out.
 9. Every session that's listed is long enough, has no longer gap than we allowed, and none is left out.
+10. While the survey is gathering data, we're asked for a summary just as often as the plan says.
 
 ## Other rules
 - Any two of the eight compass points are different directions, even neighbors such as N and NE.
@@ -26,7 +27,10 @@ None.
 - A progress line names the stations that are on or have any second that counts, and gives the length of a station's latest piece if that's a scrap.
 - If two reports of one receiver differ about a second, it recorded the satellites of both.
 - A receiver saves on each minute and when it's told to stop. A failure loses what came since. Warming up uses the battery, and the radio doesn't.
-- The coordinator asks the climbers, and each station that isn't known to be asleep, for a summary every 20 seconds. Each request repeats the current call or order.
+- The coordinator asks each station that isn't known to be asleep for a summary every 20 seconds. Each request repeats the current order.
+- The plan may have `summit_poll_minutes`, from 1 to 60, however short its day. Any other value, even null, is refused with the field's name. The heading gives it, after the arrival and the turnaround.
+- Until the first call, the climbers are asked for a summary at `start` and then every `summit_poll_minutes`, or every 20 seconds without it. A lost request or answer brings no extra one, and moves none.
+- The survey stops gathering at the first call. A call never waits for a regular request, and is repeated every 20 seconds until it's confirmed, whatever `summit_poll_minutes` is.
 - Every main station runs until its direction has its minutes or the climbers are called, even if it's in trouble.
 - A station isn't counted on if it's silent for `patience_minutes`, wasted over half of the last `patience_minutes` while the summit had enough satellites, or can't finish on its battery or by the turnaround. Seconds that it hasn't reported yet are taken to be good, and so are those in which it had enough satellites and that the summit hasn't reported yet.
 - Seconds that are taken to be good must make sessions too, and may continue the latest piece. So after a break a station needs a whole new session, however little it lacks. That decides when it would finish, and how many seconds it needs at its pace. The pace itself and a poor sky are judged by every second that counts, scrap or not.
