@@ -16,6 +16,7 @@ type SomeMinutes = u32 where it >= 1, "must be at least 1"
 type StationCount = Int where 1 <= it <= 8
 type SatelliteCount = Int where 1 <= it <= 64
 type GapSeconds = Int where 0 <= it <= 60
+pub type PollMinutes = Int where 1 <= it <= 60
 
 type Name = Text where is_printable(it), "must be a line of text that isn't blank"
 
@@ -66,9 +67,10 @@ pub data Plan {
   stations: List<Station>,
   patience: Int,       // How many seconds a station may be in trouble before it's given up on.
   collect_time: Size,  // How many seconds to wait for late summaries at the end.
+  summit_poll_minutes: PollMinutes? = none,
 }
 
-data PlanFile is Json {
+data PlanFile {
   start: Time,
   arrival: Time,
   turnaround: Time,
@@ -76,7 +78,10 @@ data PlanFile is Json {
   stations: List<Station>,
   patience_minutes: SomeMinutes = 5,
   collect_minutes: Minutes = 15,
+  summit_poll_minutes: PollMinutes? = none,
 }
+
+PlanFile is Json { null_is_none = false }
 
 // Why a file can't be used, in words for the person who wrote it.
 pub data Invalid { message: Text }
@@ -91,6 +96,7 @@ pub fn read(source: [u8]) -> Plan {
     stations: file.stations,
     patience: Int(file.patience_minutes) * 60,
     collect_time: Int(file.collect_minutes) * 60,
+    summit_poll_minutes: file.summit_poll_minutes,
   }
 
   if plan.fault() is some(message) { fail Invalid { message } }

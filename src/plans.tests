@@ -111,3 +111,20 @@ test "any other gap_seconds is refused by name, and so is one with no session_mi
   expect refusal_with(`"session_minutes": 10, "gap_seconds": ` + value).contains("gap_seconds")
   expect refusal_with(`"gap_seconds": ` + each("0", "5", "null")).contains("gap_seconds")
 }
+
+// The example plan, with this for its summit_poll_minutes.
+fn with_poll(value: Str) -> Text {
+  plan_json.replace(`"need"`, `"summit_poll_minutes": ` + value + `, "need"`)
+}
+
+test "the climbers may be asked from every minute to every hour, however short the day" {
+  minutes = each(1, 60)
+  short_day = with_poll("{minutes}").replace("07:15:00", "06:20:00")
+  expect read(short_day).summit_poll_minutes == minutes
+  expect read(plan_json).summit_poll_minutes is none
+}
+
+test "any other summit_poll_minutes is refused by name" {
+  value = each("0", "61", "-1", "2.5", "null", `"5"`, "true", "[5]", "18446744073709551621")
+  expect refusal(plan_json, with_poll(value)).contains("summit_poll_minutes")
+}

@@ -16,7 +16,12 @@ pub fn heading(plan: Plan) -> Text {
     text.add("Sessions: at least {minutes} min, with gaps of at most {need.rule().max_gap} s.\n")
   }
 
-  text + "Arrival {timestamp(plan.arrival)}, turnaround {timestamp(plan.turnaround)}.\n\n"
+  text.add("Arrival {timestamp(plan.arrival)}, turnaround {timestamp(plan.turnaround)}.\n")
+  if plan.summit_poll_minutes is some(minutes) {
+    text.add("The climbers are asked for a summary every {minutes} min.\n")
+  }
+
+  text + "\n"
 }
 
 pub fn news(plan: Plan, now: Second, event: Event) -> Text {

@@ -48,6 +48,12 @@ test "the heading gives the rule for sessions" {
     == "Sessions: at least 2 min, with gaps of at most 5 s."
 }
 
+test "the heading ends with how often the climbers are asked, if the plan says" {
+  usual = plan_with_sessions()
+  expect heading(Plan { ..usual, summit_poll_minutes: 5 })
+    == heading(usual).trim_end() + "\nThe climbers are asked for a summary every 5 min.\n\n"
+}
+
 test "progress gives a latest piece that's a scrap" {
   totals: List<Total> = [
     Total { station: 0, seconds: 0, scrap: 61 },
