@@ -85,7 +85,7 @@ pub fn Coordinator.new(plan: Plan) -> Coordinator {
   Coordinator {
     plan,
     ledger: Ledger(plan.stations.size, plan.need.satellites, plan.need.rule()),
-    team: Team(plan.start, plan.arrival, plan.turnaround),
+    team: Team(plan.start, plan.arrival, plan.turnaround, plan.summit_poll_minutes),
     contacts: plan.stations.map(station => Contact(station, plan.need.satellites, plan.start)),
     skies: List.filled(plan.stations.size, Sky {
       judged_through: plan.start,

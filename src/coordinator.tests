@@ -291,3 +291,12 @@ test "any other reason is given before breaking off" {
   _ = coordinator.step(791, with_breaks([(690, resumed)], 790))
   expect coordinator.standings[0] == standing
 }
+
+test "the stations are asked every 20 seconds, however seldom the climbers are" {
+  var coordinator = Coordinator(Plan { ..plan_for([station("Col", :n)]), summit_poll_minutes: 7 })
+  for now in 0..2400 {
+    step = coordinator.step(now, [])
+    expect (step.to_team is not none) == [0, 420, 840, 1260, 1680, 2100].has(now)
+    expect step.to_stations.size == Int(now % 20 == 0)
+  }
+}

@@ -24,5 +24,6 @@ pub type Call = leave | turn_around | give_up
 pub data TeamPoll { call: Call?, received_through: Second }
 pub data TeamReply { arrival: Second, has_heard_call: Bool, summary: Summary }
 
-// How many seconds the coordinator waits before it asks again.
+// How many seconds the coordinator waits before it asks again, or repeats a call. A plan may space
+// out the regular polls of the climbers.
 pub const poll_interval = 20

@@ -1,8 +1,11 @@
 // The coordinator's line to the climbers: what to tell them, and when.
 import ./messages { Call, TeamPoll, TeamReply, poll_interval }
+import ./plans { PollMinutes }
 import ./spans { Second }
 
 pub type Team {
+  pub readonly start: Second,
+  pub readonly poll_minutes: PollMinutes?,
   pub readonly turnaround: Second,
   pub readonly last_call: Call? = none,
   pub readonly has_left: Bool = false,  // They've confirmed a call, and sent their last summary.
@@ -10,11 +13,24 @@ pub type Team {
   pub readonly arrival: Second,                 // As they last expected it.
   pub readonly is_receiver_dead: Bool = false,  // They've said that it has failed or run flat.
   latest_reply: Second,
-  next_poll: Second,
+  pub readonly last_sent: Second,
 }
 
-pub fn Team.new(start: Second, arrival: Second, turnaround: Second) -> Team {
-  Team { turnaround, received_through: start, arrival, latest_reply: start, next_poll: start }
+pub fn Team.new(
+  start: Second,
+  arrival: Second,
+  turnaround: Second,
+  poll_minutes: PollMinutes? = none,
+) -> Team {
+  Team {
+    start,
+    poll_minutes,
+    turnaround,
+    received_through: start,
+    arrival,
+    latest_reply: start,
+    last_sent: start,
+  }
 }
 
 pub fn Team.hear(edit self, reply: TeamReply) {
@@ -27,7 +43,13 @@ pub fn Team.hear(edit self, reply: TeamReply) {
   }
 }
 
-// Returns the message that's due now, if any. A new call never waits for the next regular poll.
+// The seconds between regular polls.
+fn Team.regular_interval(self) -> Int {
+  if @poll_minutes is some(minutes) { minutes * 60 } else { poll_interval }
+}
+
+// Returns the message that's due now, if any. Neither a new call nor its repeats wait for a regular
+// poll, which may be an hour away.
 pub fn Team.poll(edit self, now: Second, has_enough: Bool) -> TeamPoll? {
   claim if result is some(poll) { @last_call == poll.call } else { @last_call == old @last_call }
 
@@ -51,8 +73,14 @@ pub fn Team.poll(edit self, now: Second, has_enough: Bool) -> TeamPoll? {
     none
   }
 
-  if call == @last_call and now < @next_poll { return none }
+  is_due = if call is none {
+    (now - @start) % @regular_interval() == 0
+  } else {
+    now - @last_sent >= poll_interval
+  }
+
+  if call == @last_call and not is_due { return none }
   @last_call = call
-  @next_poll = now + poll_interval
+  @last_sent = now
   TeamPoll { call, received_through: @received_through }
 }

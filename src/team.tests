@@ -41,3 +41,30 @@ test "an overtaken reply doesn't bring back an old arrival time" {
 
   expect team.arrival == 50
 }
+
+// All that's sent in the first 200 s, to a team that's asked every minute and never answers.
+fn sent_to_spared_team(enough_at: Second, turnaround: Second) -> List<(Second, Call?)> {
+  var team = Team(7, arrival: 7, turnaround: turnaround, poll_minutes: 1)
+  var sent = List<(Second, Call?)>()
+  for now in 7..200 {
+    if team.poll(now, now >= enough_at) is some(poll) { sent.push((now, poll.call)) }
+  }
+
+  sent
+}
+
+test "regular polls go out at the start and then the plan's minutes apart, though unanswered" {
+  expect sent_to_spared_team(999, 999) == [(7, none), (67, none), (127, none), (187, none)]
+}
+
+test "calls go out at once and every 20 seconds, however seldom the team is asked" {
+  expect sent_to_spared_team(enough_at: 120, turnaround: 165) == [
+    (7, none),
+    (67, none),
+    (120, :leave),
+    (140, :leave),
+    (160, :leave),
+    (165, :turn_around),
+    (185, :turn_around),
+  ]
+}
