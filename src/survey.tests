@@ -649,3 +649,95 @@ test "no reserve is woken for gaps that are allowed, or for breaks in the summit
     expect day.time_of(:called(:leave)) is not none and day.battery_used()[2..] == [0, 0]
   }
 }
+
+fn asking_every(minutes: plans.PollMinutes) -> Plan {
+  Plan { ..with_reserves(), summit_poll_minutes: minutes }
+}
+
+// The seconds in which the coordinator sent the climbers anything, each with its call.
+fn sent_to_climbers(plan: Plan, mountain: Conditions, seed: Int) -> List<(Second, messages.Call?)> {
+  var coordinator = Coordinator(plan), sent = List<(Second, messages.Call?)>()
+  with Air = Airwaves(mountain, seed, plan.start) {
+    _ = tasks.race(
+      () => {
+        for now in plan.start..=plan.turnaround {
+          heard = if now == plan.start {
+            []
+          } else {
+            air.listen(:coordinator, alarm: now)?.messages else panic("it isn't canceled")
+          }
+
+          step = coordinator.step(now, heard)
+          transmit(step)
+          if step.to_team is some(poll) { sent.push((now, poll.call)) }
+        }
+      },
+      () => play_climbers(plan, mountain),
+      () => tasks.map_index(plan.stations.size, i => play_station(plan, mountain, i)),
+      () => air.keep_time(plan.start, 1_000_000),
+    )
+  }
+
+  sent
+}
+
+test "whatever the mountain does, the climbers are asked just on time until they're called" (
+  minutes: plans.PollMinutes,
+  summit: Troubles,
+  sites: [Troubles; 4],
+  seed: u8,
+) {
+  set_time_limit(120s)
+  mountain = Conditions { summit: site_with(summit), stations: sites.map(each => site_with(each)) }
+  sent = sent_to_climbers(Plan { ..asking_every(minutes), start: 13 }, mountain, seed)
+  (called_at, _) = sent.first_where(each => each.1 is not none) else panic("they weren't called")
+  var expected = List<Second>()
+  for second in 13..called_at by minutes * 60 { expected.push(second) }
+  expect sent.filter(each => each.1 is none).map(each => each.0) == expected
+}
+
+test "however seldom the climbers are asked, the promises hold" (
+  minutes: plans.PollMinutes,
+  summit: Troubles,
+  sites: [Troubles; 4],
+  seed: u8,
+) {
+  set_time_limit(120s)
+  plan = asking_every(minutes)
+  mountain = Conditions { summit: site_with(summit), stations: sites.map(each => site_with(each)) }
+  check_promises(plan, mountain, play(plan, mountain, seed))
+}
+
+test "however seldom the climbers are asked, a lost call is repeated within 20 seconds" {
+  // Each call is first sent while the radio is down.
+  (minutes, site, call, called_at) = each(
+    (60, Site {}, messages.Call.turn_around, 2400),
+    (20, Site {}, messages.Call.leave, 1202),
+    (20, Site { fails_at: at(700) }, messages.Call.give_up, 1202),
+  )
+  summit = Site { ..site, radio_down: during(called_at, called_at + 30) }
+  day = play(asking_every(minutes), Conditions { summit, stations: List.filled(4, Site {}) })
+  expect day.time_of(:called(call)) == called_at and day.time_of(:team_left) == called_at + 42
+}
+
+test "waiting for the climbers' summary wakes no reserve on a good day" (
+  minutes: plans.PollMinutes,
+) {
+  set_time_limit(120s)
+  plan = asking_every(minutes)
+  day = play(plan, conditions.ideal(plan))
+  expect goal.is_met(plan, day.outcome.ledger) and day.battery_used()[2..] == [0, 0]
+}
+
+test "however seldom the climbers are asked, a station that fails is replaced as soon" {
+  stations = [Site {}, Site { fails_at: at(700) }, Site {}, Site {}]
+  plan = asking_every(each(1, 7, 60))
+  day = play(plan, Conditions { stations })
+  expect day.time_of(:woken(3, window)) == 862 and goal.is_met(plan, day.outcome.ledger)
+}
+
+test "a station that has broken off is replaced only at the climbers' next summary" {
+  plan = Plan { ..with_sessions(2, gap_seconds: 3), summit_poll_minutes: 15 }
+  day = play(plan, Conditions { stations: [Site {}, showery(600, 10, 4), Site {}, Site {}] })
+  expect day.time_of(:reassessed(1, :broken_off)) == 902 and day.time_of(:woken(3, window)) == 902
+}
