@@ -61,6 +61,7 @@ pub type Coordinator {
   candidates: ProofOnly<List<Candidate>> = proof_only([]),  // As they were last judged.
 }
   claim @team.turnaround == @plan.turnaround
+  claim @team.start == @plan.start and @team.poll_minutes == @plan.summit_poll_minutes
   claim @ledger.min_satellites == @plan.need.satellites
   claim @ledger.rule.min_seconds == 60 * Int(@plan.need.session_minutes else 0)
   claim @ledger.rule.max_gap == (@plan.need.gap_seconds else 0)
@@ -114,6 +115,15 @@ pub fn Coordinator.step(edit self, now: Second, heard: [Message]) -> Step {
   } else {
     @team.last_call == old @team.last_call
   }
+
+  // Until the first call, the climbers are asked at the plan's times, and at no others.
+  claim if @first_call is none and not @team.has_left {
+    (result.to_team is not none) == is_time_to_ask(@plan, now)
+  }
+
+  // Sparing their radio never leaves an unconfirmed call unsent for 20 seconds.
+  claim @team.last_sent == if result.to_team is none { old @team.last_sent } else { now }
+  claim if @team.last_call is not none and not @team.has_left { now - @team.last_sent < 20 }
 
   // The climbers are never told that there's enough when there isn't, or turned around early.
   claim if result.to_team?.call == :leave { goal.is_success(@plan, @ledger) }
@@ -176,7 +186,7 @@ fn Coordinator.hear_all(edit self, now: Second, heard: [Message], edit events: L
   claim every i, contact in @contacts { is_on_its_word(i, heard, contact, (old @contacts)[i]) }
   claim @team.received_through == old @team.received_through
     or heard.any(message => is_summit_through(message, @team.received_through))
-  claim @team.last_call == old @team.last_call
+  claim @team.last_call == old @team.last_call and @team.last_sent == old @team.last_sent
   claim @team.is_receiver_dead
     == (old @team.is_receiver_dead or heard.any(message => reports_dead_receiver(message)))
   claim @team.has_left == (old @team.has_left or heard.any(message => confirms_call(message)))

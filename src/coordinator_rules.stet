@@ -9,6 +9,12 @@ spec fn reports_dead_receiver(message: Message) -> Bool {
   message is :team_reply(reply) and reply.summary.is_final
 }
 
+// It's the start, or a whole number of the plan's intervals after it.
+spec fn is_time_to_ask(plan: Plan, now: Second) -> Bool {
+  minutes = plan.summit_poll_minutes else return (now - plan.start) % 20 == 0
+  (now - plan.start) % (60 * minutes) == 0
+}
+
 // The satellites that the ledger has for this receiver in this second.
 spec fn entered(ledger: Ledger, node: Node, second: Int) -> Satellites {
   match node {
