@@ -21,12 +21,12 @@ with open("conditions.json", "w") as file:
     json.dump({"summit": {"sky_blocked": blocked}}, file)
 
 
-def survey(**sessions):
+def survey(extra={}, **sessions):
     """Returns the exit code, the output and the processor time."""
     need = {"stations": 8, "minutes": 860, "satellites": 4, **sessions}
     plan = {"start": at(-3600), "arrival": at(0), "turnaround": at(86400), "need": need}
     with open("plan.json", "w") as file:
-        json.dump({**plan, "stations": stations}, file)
+        json.dump({**plan, **extra, "stations": stations}, file)
 
     command = [os.environ["PROGRAM"], "plan.json", "conditions.json", "--speed", "100000000"]
     before = os.times().children_user
@@ -46,3 +46,9 @@ assert "Session 2" not in output and "Scraps" not in output
 
 # They take about the same time. Going through the pieces in every second would take far longer.
 assert max(scraps_time, session_time) < 3 * usual_time, (usual_time, scraps_time, session_time)
+
+# Each summary from the summit has an hour of pieces, and the last comes after the turnaround.
+code, output, hourly_time = survey({"summit_poll_minutes": 60}, session_minutes=10, gap_seconds=4)
+assert code == 0 and output.count("    Session 1: 864m00s\n") == 24, output[-2000:]
+assert "11:55:00  S0 828m00s" in output and "You can leave." not in output, output[-2000:]
+assert hourly_time < 3 * usual_time, (usual_time, hourly_time)
