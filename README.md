@@ -20,6 +20,7 @@ See [examples/plan.json](examples/plan.json). Times are RFC 3339, and are printe
 | `stations` | Each has a `name`, a `direction` (N, NE, E, SE, S, SW, W or NW) and `battery_minutes`. It may have `warmup_minutes` (2) and `reserve` (false) |
 | `patience_minutes` (5) | How long a station may be silent before it's no longer counted on, and how much of its recording its sky and pace are judged by |
 | `collect_minutes` (15) | How long to wait for late summaries at the end. Climbers who don't answer are called for this long after the turnaround, or for 15 minutes if that's longer |
+| `summit_poll_minutes` | How many minutes apart the climbers are asked for a summary, from 1 to 60. Without it, they're asked every 20 seconds |
 
 A reserve is also woken for a station that wouldn't finish at its recent pace. Pace is a guess: trouble that starts late can still fail a tight day.
 
@@ -27,6 +28,11 @@ A reserve is also woken for a station that wouldn't finish at its recent pace. P
 Processing needs long, unbroken stretches, and `session_minutes` says how long. A pair's spans that are at most `gap_seconds` apart make one piece, and the gaps add nothing to its length. A piece of at least `session_minutes` is a session, and only sessions give a station its minutes. The results list each session with its spans. Shorter pieces are scraps, which are only totaled. Without `session_minutes`, every second that counts will do.
 
 After a break, a station needs a whole new session, however little it lacks. If it loses its own sky short of a session, for longer than `gap_seconds`, it has broken off, and isn't counted on until it has a new session. It runs on, and a reserve is woken beside it if one is needed. That's a guess too: a late break can still fail a tight day.
+
+### Sparing the climbers' radio
+Each answer costs the climbers charge. With `summit_poll_minutes`, they're asked at `start` and then that many minutes apart, and a lost request or answer isn't made up. Stations are still asked every 20 seconds. A call to come down still goes out at once, and is repeated every 20 seconds until it's confirmed.
+
+Stations then run longer, and enough data, a changed arrival or a dead receiver is heard of later. A station that's slow or has broken off is noticed later too, since that takes the summit's reports. So a long interval can fail a tight day that a reserve would have saved.
 
 ## The conditions
 This optional file says what goes wrong, which the coordinator learns only by radio. See [examples/storm.json](examples/storm.json). `climbers` has their real `arrival`, and `known_at`, the time from which they know it. `summit`, and each of `stations` by name, may have these:
@@ -53,6 +59,7 @@ The proofs are about one step of one task at a time, and cover the steps that do
 **The climbers**
 - Success means the stated number of different directions, each with a station that has its minutes.
 - The coordinator never says "you can leave" without success, or "turn around" early. Until the climbers confirm a call, it sends the first in the step in which it has success before the turnaround time, and the second in its first step from that time on, whatever has been collected. Unless it's interrupted, it doesn't finish before they've confirmed, or the turnaround has been sent and is both 15 minutes and `collect_minutes` past.
+- Until the first call, it asks them for a summary at `start` and every `summit_poll_minutes` after it, or every 20 seconds without that, and at no other time. From then until they confirm, it sends the call again in any step that comes 20 seconds or more after it last did, whatever `summit_poll_minutes` is.
 - Without success, it calls them down before the turnaround only once a reply of theirs has said that their receiver has given out, and then in the same step. A summary says so only if the receiver has died or run flat.
 - The climbers' replies confirm a call only once they've heard one and stopped their receiver, and always do from then on.
 - Each step's call and orders are handed to the radio, addressed to those that they're for, and the alarm is set for the next second.
@@ -67,7 +74,7 @@ These take each station's standing (sound, silent and so on) and its expected fi
 
 ## What's only tested
 - Judging which stations are sound, slow or broken off and when each would finish, and having stations warm in time. So it's only tested that a failure is noticed while a reserve can still help.
-- Repeating calls and orders, how long the stations are waited for, that the survey does end, that a receiver which has given out does say so, and that the climbers do stop when they're called.
+- Repeating orders, that calls are repeated no more often than every 20 seconds, how long the stations are waited for, that the survey does end, that a receiver which has given out does say so, and that the climbers do stop when they're called.
 - That the clock wakes the coordinator in every second, that the radio changes no message, and that the stations and climbers act on each one that they hear. So it's only tested from end to end that the listed spans really are on both receivers' cards and that none is lost, on generated days of lost messages, snow, cold batteries and failures.
 - That the order in which the tasks run changes nothing.
 - Reading the files, the news, the printed results, carrying on when output is lost, the exit code, and the simulated sky and batteries.
