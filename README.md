@@ -46,34 +46,38 @@ This optional file says what goes wrong, which the coordinator learns only by ra
 | `fails_at` | When the receiver dies |
 
 ## What's proved
-The proofs are about one step of one task at a time, and cover the steps that don't panic.
+The proofs are about what's recorded and what's sent by radio. All that's printed is only tested, including the lines "TO THE CLIMBERS" and the results.
+
+The coordinator takes one step in each simulated second: it hears what has come, decides and sends. The proofs follow the coordinator, the climbers or a station through one step at a time, and cover the steps that don't crash.
 
 **The data**
 - A receiver's summary has only what's on its card, and leaves out only what it has been told has arrived. What's on a card stays there. Each reply carries that summary, and a station's carries its own number.
 - The coordinator's record starts empty, and gains exactly what it hears, each summary for the receiver that it names. It tells a receiver that its data has arrived only as far as that receiver's own replies reached.
 - A second counts exactly when that record has enough of the same satellites for the summit and the station. It counts once, however reports overlap and in whatever order they come.
 - A pair's spans cover exactly the seconds that count. They're in order, never overlap or touch, and add up to their number.
-- A pair's pieces hold exactly those seconds too, each once and in order of time. No gap within a piece is longer than `gap_seconds`, and every gap between two is. Its sessions are all the pieces that last `session_minutes`, and no others. Printing them is only tested.
+- A pair's pieces hold exactly those seconds too, each once and in order of time. No gap within a piece is longer than `gap_seconds`, and every gap between two is. Its sessions are all the pieces that last at least `session_minutes`, and no others.
 - A station's minutes are the sum of its sessions. That's never more than the seconds that count, and is all of them if the plan has no `session_minutes`.
 
 **The climbers**
-- Success means the stated number of different directions, each with a station that has its minutes.
-- The coordinator never says "you can leave" without success, or "turn around" early. Until the climbers confirm a call, it sends the first in the step in which it has success before the turnaround time, and the second in its first step from that time on, whatever has been collected. Unless it's interrupted, it doesn't finish before they've confirmed, or the turnaround has been sent and is both 15 minutes and `collect_minutes` past.
-- Until the first call, it asks them for a summary at `start` and every `summit_poll_minutes` after it, or every 20 seconds without that, and at no other time. From then until they confirm, it sends the call again in any step that comes 20 seconds or more after it last did, whatever `summit_poll_minutes` is.
+- Success means at least the stated number of different directions, each with a station that has its minutes.
+- The coordinator never says "you can leave" without success, or "turn around" early.
+- Unless the climbers have confirmed a call, it sends "you can leave" as soon as it has success before the turnaround, and "turn around" as soon as that time comes, whatever has been collected.
+- Unless it's interrupted, it goes on until they confirm, or until the turnaround has been sent and is both 15 minutes and `collect_minutes` past. That only a signal interrupts it is only tested.
+- Until the first call, it asks them for a summary at `start` and every `summit_poll_minutes` after it, or every 20 seconds without that, and at no other time. From then until they confirm, it repeats the call at least every 20 seconds, whatever `summit_poll_minutes` is.
 - Without success, it calls them down before the turnaround only once a reply of theirs has said that their receiver has given out, and then in the same step. A summary says so only if the receiver has died or run flat.
 - The climbers' replies confirm a call only once they've heard one and stopped their receiver, and always do from then on.
-- Each step's call and orders are handed to the radio, addressed to those that they're for, and the alarm is set for the next second.
+- Each step's call and orders are handed to the radio, addressed to those that they're for.
 
 **The stations**
 
-These take each station's standing (sound, silent and so on) and its expected finish as given. Judging those is only tested.
-- After every step, the stations that are meant to be on are exactly those that the rules in NOTES.md call for. None is, in a direction that has its minutes, or once the climbers have been called or can't arrive in time.
-- Otherwise, they either cover enough directions with finished or sound stations, or cover every direction that has a sound one.
-- No reserve is woken that's judged to be silent, or unable to finish even at a perfect pace. One is woken only if there would be too few directions without it, and its own would be one of those missing. The exception is a reserve that's slow or has broken off, which is woken just when it would be if it were sound, even if another that's woken beside it fills the gap.
-- A change of orders is sent in the same step, with a higher number, unless the station has already confirmed that number. A station takes up or drops a recording window only for an order that it has just heard, and keeps to the highest-numbered one. An overtaken reply doesn't undo a confirmation or replace a newer battery reading.
+These rules are about orders, and a station that doesn't hear its order carries on as before. The proofs take three things as given, which are only tested: when the climbers are expected, whether each station is sound (can be counted on) or why not, and when each would finish.
+- Every station is ordered off once the climbers have been called, and while they aren't expected before the turnaround. So is each station whose direction has its minutes.
+- While the climbers are expected in time and haven't been called, the stations that are ordered on are exactly those that the rules in NOTES.md call for. Either enough directions have their minutes or a sound station that's ordered on, or no sound station could add another direction.
+- No reserve is woken that's judged to be silent, or unable to finish even at a perfect pace. One is woken only if there would be too few directions without it, and its own would be one of those missing. But a reserve that's slow or has broken off is woken just when it would be if it were sound, even if a second one is woken to cover for it.
+- A changed order is sent at once, unless it's to switch off and the station has already confirmed it. A station's times for recording change only by an order that it has just heard, and an older order never undoes a newer one. An overtaken reply doesn't undo a confirmation or replace a newer battery reading.
 
 ## What's only tested
-- Judging which stations are sound, slow or broken off and when each would finish, and having stations warm in time. So it's only tested that a failure is noticed while a reserve can still help.
+- Keeping track of the climbers' arrival, judging which stations are sound, slow or broken off and when each would finish, and having stations warm in time. So it's only tested that a failure is noticed while a reserve can still help.
 - Repeating orders, that calls are repeated no more often than every 20 seconds, how long the stations are waited for, that the survey does end, that a receiver which has given out does say so, and that the climbers do stop when they're called.
 - That the clock wakes the coordinator in every second, that the radio changes no message, and that the stations and climbers act on each one that they hear. So it's only tested from end to end that the listed spans really are on both receivers' cards and that none is lost, on generated days of lost messages, snow, cold batteries and failures.
 - That the order in which the tasks run changes nothing.
