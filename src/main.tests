@@ -67,6 +67,17 @@ test "with its output lost, the survey still calls the climbers, and ends with 3
   })
 }
 
+test "a hang-up changes nothing while the output goes to a file" with scenarios {
+  with_tool(() => {
+    process = start_command("plan --speed 60")
+    wait(40500ms)
+    process.signal(:hup)
+    expect process.wait_for_exit(1m) == 0 and process.stderr() == ""
+    expect process.stdout().contains(leave_line)
+    expect process.stdout() == run_command("plan").stdout
+  })
+}
+
 const glacier = `{"name": "Glacier", "direction": "N", "battery_minutes": 90}`
 const moraine = `{"name": "Moraine", "direction": "N", "battery_minutes": 60, "reserve": true}`
 
