@@ -1,4 +1,5 @@
 // These tests run the real main on a simulated machine.
+import unix
 import server/scenarios { CommandResult, run_command, start_command, wait, write_file }
 import ./samples { plan_json }
 
@@ -414,6 +415,53 @@ test "whenever the output is lost, each call is still shown once, as it's made" 
     }
 
     expect cut_off.stderr() == calls_in(cut_off.stderr()) + lost_line
+  })
+}
+
+// The turnaround is 42 minutes after the start, and the last call 15 minutes after that.
+type Elapsed = Int where 0 <= it <= 57
+
+test "whenever the terminal is closed, the calls are made on time and the survey ends as usual" (
+  day: Day,
+  closed_at: Elapsed,
+  loses_output: Bool,
+) with scenarios {
+  set_time_limit(120s)
+  plan = northern_plan("06:32", glacier)
+  scenarios.run(main, autostart: false, files: [("plan", plan), ("day", day.conditions)], () => {
+    usual = start_command("plan day --speed 60")
+    hung_up = start_command("plan day --speed 60")
+    var is_lost = false
+    wait(500ms)
+    for minute in 0..60 {
+      if minute == closed_at and loses_output and hung_up.exit_code() is none {
+        hung_up.close_output()
+        is_lost = true
+      }
+
+      // A terminal may hang up more than once.
+      if minute >= closed_at and hung_up.exit_code() is none { hung_up.signal(:hup) }
+      wait(1s)
+      expect calls_in(hung_up.stdout() + hung_up.stderr()) == calls_in(usual.stdout())
+      expect hung_up.exit_code() == usual.exit_code().map(code => if is_lost { 3 } else { code })
+    }
+
+    if not is_lost {
+      expect hung_up.stdout() == usual.stdout() and hung_up.stderr() == ""
+    }
+  })
+}
+
+test "Ctrl-C and a request to terminate still end a survey after a hang-up" with scenarios {
+  with_tool(() => {
+    (request, exit_code) = each((unix.SignalKind.int, 130), (unix.SignalKind.term, 143))
+    process = start_command("plan --speed 60")
+    wait(10s)
+    process.signal(:hup)
+    wait(30500ms)
+    process.signal(request)
+    expect process.wait_for_exit(1s) == exit_code and process.stdout().contains("Interrupted.")
+    expect process.stdout().contains("Summit + Glacier (N): 10m00s")
   })
 }
 
