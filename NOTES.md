@@ -7,7 +7,7 @@
 1. A second counts only if the summit and the station both recorded enough of the same satellites in it.
 2. No second counts twice, and none is lost, however reports overlap, repeat or overtake each other.
 3. We're told that there's enough only when the stated number of stations, in different directions, each have their minutes, and then we're told at once, unless we've already confirmed a call. If the plan asks for sessions, they alone give a station its minutes.
-4. Until we confirm a call, the turnaround message is sent on time and repeated, however little has been collected, whatever `collect_minutes` and `summit_poll_minutes` are, and even if output is lost.
+4. Until we confirm a call, the turnaround message is sent on time and repeated, however little has been collected, whatever `collect_minutes` and `summit_poll_minutes` are, and even if output is lost or the terminal is closed.
 5. When a station fails, is slow or has broken off, and too few directions are left, a reserve that can help is woken.
 6. No battery is spent on a direction that already has its minutes, or on a reserve that isn't needed.
 7. Every span that we're told to process really is on both receivers' cards.

@@ -8,7 +8,7 @@ Coordinates satellite observations at a summit and at simulated base stations. I
 
 `--speed N` sets the simulated seconds in each real one (600 by default). `--seed N` decides which radio messages are lost or late, and a seed gives the same survey at any speed. Ctrl-C lists what has been gathered so far.
 
-It exits with 0 for a success, 1 if there wasn't enough, 2 for bad input and 3 if output was lost. Lost output doesn't stop the survey, and each call to the climbers that can't be printed goes to standard error. A signal ends the survey where it stands, with no call.
+It exits with 0 for a success, 1 if there wasn't enough, 2 for bad input and 3 if output was lost. Lost output doesn't stop the survey, and each call to the climbers that can't be printed goes to standard error, if that's still there. Nor does closing the terminal stop it. Ctrl-C or a request to terminate ends it where it stands, with no call.
 
 ## The plan
 See [examples/plan.json](examples/plan.json). Times are RFC 3339, and are printed in UTC.
@@ -62,7 +62,7 @@ The coordinator takes one step in each simulated second: it hears what has come,
 - Success means at least the stated number of different directions, each with a station that has its minutes.
 - The coordinator never says "you can leave" without success, or "turn around" early.
 - Unless the climbers have confirmed a call, it sends "you can leave" as soon as it has success before the turnaround, and "turn around" as soon as that time comes, whatever has been collected.
-- Unless it's interrupted, it goes on until they confirm, or until the turnaround has been sent and is both 15 minutes and `collect_minutes` past. That only a signal interrupts it is only tested.
+- Unless it's interrupted, it goes on until they confirm, or until the turnaround has been sent and is both 15 minutes and `collect_minutes` past. That Ctrl-C or a request to terminate interrupts it, and a closed terminal doesn't, is only tested.
 - Until the first call, it asks them for a summary at `start` and every `summit_poll_minutes` after it, or every 20 seconds without that, and at no other time. From then until they confirm, it repeats the call at least every 20 seconds, whatever `summit_poll_minutes` is.
 - Without success, it calls them down before the turnaround only once a reply of theirs has said that their receiver has given out, and then in the same step. A summary says so only if the receiver has died or run flat.
 - The climbers' replies confirm a call only once they've heard one and stopped their receiver, and always do from then on.
@@ -81,4 +81,4 @@ These rules are about orders, and a station that doesn't hear its order carries 
 - Repeating orders, that calls are repeated no more often than every 20 seconds, how long the stations are waited for, that the survey does end, that a receiver which has given out does say so, and that the climbers do stop when they're called.
 - That the clock wakes the coordinator in every second, that the radio changes no message, and that the stations and climbers act on each one that they hear. So it's only tested from end to end that the listed spans really are on both receivers' cards and that none is lost, on generated days of lost messages, snow, cold batteries and failures.
 - That the order in which the tasks run changes nothing.
-- Reading the files, the news, the printed results, carrying on when output is lost, the exit code, and the simulated sky and batteries.
+- Reading the files, the news, the printed results, carrying on when output is lost or the terminal is closed, the exit code, and the simulated sky and batteries.

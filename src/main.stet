@@ -49,7 +49,7 @@ fn survey_aloud(plan: Plan, mountain: Conditions, options: Options) -> (survey.O
         queue.close(news)
         finished
       },
-      // A signal ends the survey, and this goes on until the last of the news is out.
+      // An interruption ends the survey, and this goes on until the last of the news is out.
       () => tasks.uncanceled(forever, () => {
         var lost: Failure? = none
         print(report.heading(plan)) catch failure { lost = failure }
@@ -97,8 +97,12 @@ fn report_failure(failure: Failure) -> u8 {
 
 fn main() -> u8 {
   options = cli.read<Options>("summit") catch e { return cli.report(e) }
-  (exit_code, received) = sockets.until_signal([:int, :term, :hup], 5s, () => {
-    run(options) catch failure { report_failure(failure) }
+
+  // A closed terminal is an accident, and the climbers still have to be called.
+  (exit_code, received) = sockets.ignore_signals([:hup], () => {
+    sockets.until_signal([:int, :term], 5s, () => {
+      run(options) catch failure { report_failure(failure) }
+    })
   })
 
   if received is some(signal) { Signals.exit_with_signal(signal) }
