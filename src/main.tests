@@ -962,3 +962,129 @@ test "a summit_poll_minutes that's out of range is bad input" with scenarios {
     stderr: "summit: plan: \"summit_poll_minutes\": must be 1 to 60\n",
   }
 }
+
+fn example_plan(turnaround: Str) -> Text { plan_json.replace("07:15", turnaround) }
+
+fn dead_from(time: Str) -> Text { "\{\"fails_at\": \"2027-05-23T{time}:00Z\"}" }
+
+// The conditions, from each troubled station's name and its JSON.
+fn at_stations(sites: [(Text, Text)]) -> Text {
+  `{"stations": {` + sites.map(((name, site)) => "\"{name}\": {site}").join(", ") + "}}"
+}
+
+const lake = `{"name": "Lake", "direction": "SE", "battery_minutes": 60, "reserve": true}`
+const tarn = `{"name": "Tarn", "direction": "W", "battery_minutes": 60, "reserve": true}`
+
+test "a shower doesn't switch off a reserve that has nearly finished" with scenarios {
+  plan = example_plan("06:45").replace("\n  ]", ", {tarn}]")
+  day = at_stations([
+    ("High Pass", dead_from("05:30")),
+    ("Lake", periods_of("sky_blocked", [("18:00", "21:00")])),
+    ("Tarn", periods_of("sky_blocked", [("40:00", "44:00")])),
+  ])
+  result = run_day(plan, day)
+  expect result.exit_code == 0 and result.stderr == ""
+  expect result.stdout == """
+    Needed: 20 min of at least 5 shared satellites with 3 stations in different directions.
+    Arrival 2027-05-23T06:00:00Z, turnaround 2027-05-23T06:45:00Z.
+
+    05:30:00  Glacier (N): told to be recording by 06:00:00
+    05:30:00  Monastery (SW): told to be recording by 06:00:00
+    05:30:00  High Pass (E): told to be recording by 06:00:00
+    05:35:00  High Pass (E): has gone silent
+    05:35:00  Lake (SE): reserve told to be recording by 06:00:00
+    06:05:00  Glacier 4m00s, Monastery 4m00s, High Pass 0m00s, Lake 4m00s, summit reported to 06:04:00
+    06:10:00  Glacier 9m00s, Monastery 9m00s, High Pass 0m00s, Lake 9m00s, summit reported to 06:09:00
+    06:15:00  Glacier 14m00s, Monastery 14m00s, High Pass 0m00s, Lake 14m00s, summit reported to 06:14:00
+    06:20:00  Glacier 19m00s, Monastery 19m00s, High Pass 0m00s, Lake 18m00s, summit reported to 06:19:00
+    06:20:02  Glacier (N): told to switch off
+    06:20:02  Monastery (SW): told to switch off
+    06:21:02  Lake (SE): shares too few satellites with the summit
+    06:21:02  Tarn (W): reserve told to switch on now
+    06:23:02  TO THE CLIMBERS: enough is safely recorded. You can leave.
+    06:23:02  High Pass (E): told to switch off
+    06:23:02  Lake (SE): told to switch off
+    06:23:02  Tarn (W): told to switch off
+    06:23:04  Climbers: confirmed, and on their way down
+    06:38:02  High Pass (E): never confirmed that it's off, and may hold more data
+
+    Success: 3 directions (N, SE, SW), with 3 needed.
+
+    Worth processing:
+      Summit + Glacier (N): 20m03s
+        2027-05-23T06:00:00Z to 2027-05-23T06:20:03Z  20m03s
+      Summit + Monastery (SW): 20m03s
+        2027-05-23T06:00:00Z to 2027-05-23T06:20:03Z  20m03s
+      Summit + Lake (SE): 20m03s
+        2027-05-23T06:00:00Z to 2027-05-23T06:18:00Z  18m00s
+        2027-05-23T06:21:00Z to 2027-05-23T06:23:03Z  2m03s
+
+    Battery used:
+      Glacier (N): 25m03s
+      Monastery (SW): 23m03s
+      High Pass (E): 0m00s
+      Moraine (N): 0m00s
+      Lake (SE): 27m03s
+      Tarn (W): 2m00s
+
+    """
+}
+
+test "a snowed-in reserve is switched off once it's overtaken, and stays off" with scenarios {
+  meadow = `{"name": "Meadow", "direction": "S", "battery_minutes": 60, "reserve": true}`
+  day = at_stations([
+    ("Glacier", dead_from("05:00")),
+    ("Lake", `{"sky_blocked": [{"from": "2027-05-23T06:06:00Z", "to": "2027-05-23T07:00:00Z"}]}`),
+    ("Tarn", dead_from("06:19")),
+  ])
+  result = run_day(northern_plan("07:00", "{glacier}, {lake}, {tarn}, {meadow}"), day)
+  expect result.exit_code == 0 and result.stderr == ""
+  expect result.stdout == """
+    Needed: 20 min of at least 5 shared satellites with 1 station.
+    Arrival 2027-05-23T06:00:00Z, turnaround 2027-05-23T07:00:00Z.
+
+    05:50:00  Glacier (N): told to be recording by 06:00:00
+    05:55:00  Glacier (N): has gone silent
+    05:55:00  Lake (SE): reserve told to be recording by 06:00:00
+    06:05:00  Glacier 0m00s, Lake 4m00s, summit reported to 06:04:00
+    06:09:02  Lake (SE): shares too few satellites with the summit
+    06:09:02  Tarn (W): reserve told to switch on now
+    06:10:00  Glacier 0m00s, Lake 6m00s, Tarn 0m00s, summit reported to 06:09:00
+    06:15:00  Glacier 0m00s, Lake 6m00s, Tarn 2m57s, summit reported to 06:14:00
+    06:18:02  Lake (SE): told to switch off
+    06:20:00  Glacier 0m00s, Lake 6m00s, Tarn 6m57s, summit reported to 06:19:00
+    06:23:44  Tarn (W): has gone silent
+    06:23:44  Meadow (S): reserve told to switch on now
+    06:25:00  Glacier 0m00s, Lake 6m00s, Tarn 6m57s, Meadow 0m00s, summit reported to 06:24:00
+    06:30:00  Glacier 0m00s, Lake 6m00s, Tarn 6m57s, Meadow 3m15s, summit reported to 06:29:00
+    06:35:00  Glacier 0m00s, Lake 6m00s, Tarn 6m57s, Meadow 8m15s, summit reported to 06:34:00
+    06:40:00  Glacier 0m00s, Lake 6m00s, Tarn 6m57s, Meadow 13m15s, summit reported to 06:39:00
+    06:45:00  Glacier 0m00s, Lake 6m00s, Tarn 6m57s, Meadow 18m15s, summit reported to 06:44:00
+    06:46:06  TO THE CLIMBERS: enough is safely recorded. You can leave.
+    06:46:06  Glacier (N): told to switch off
+    06:46:06  Tarn (W): told to switch off
+    06:46:06  Meadow (S): told to switch off
+    06:46:08  Climbers: confirmed, and on their way down
+    07:01:06  Glacier (N): never confirmed that it's off, and may hold more data
+    07:01:06  Tarn (W): never confirmed that it's off, and may hold more data
+
+    Success: 1 direction (S), with 1 needed.
+
+    Worth processing:
+      Summit + Meadow (S): 20m22s
+        2027-05-23T06:25:45Z to 2027-05-23T06:46:07Z  20m22s
+
+    Short of 20 min:
+      Summit + Lake (SE): 6m00s
+        2027-05-23T06:00:00Z to 2027-05-23T06:06:00Z  6m00s
+      Summit + Tarn (W): 6m57s
+        2027-05-23T06:11:03Z to 2027-05-23T06:18:00Z  6m57s
+
+    Battery used:
+      Glacier (N): 0m00s
+      Lake (SE): 20m03s
+      Tarn (W): 9m57s
+      Meadow (S): 22m22s
+
+    """
+}
