@@ -92,6 +92,7 @@ spec fn Coordinator.is_right_roster(self, running: [Bool]) -> Bool {
     })
     and roster.covers_what_it_can(@candidates, done, needed, running)
     and roster.wakes_none_in_vain(@candidates, done, needed, running)
+    and roster.stops_none_too_soon(@candidates, done, needed, running)
 }
 
 // Each window runs from the arrival to the turnaround, and the right stations have one. None does

@@ -48,6 +48,9 @@ pub fn choose(candidates: [Candidate], done: [Direction], needed: Int) -> Roster
   // Nor to a reserve that isn't needed.
   claim wakes_none_in_vain(candidates, done, needed, result.should_be_on)
 
+  // Nor is one stopped that could still get the climbers down sooner.
+  claim stops_none_too_soon(candidates, done, needed, result.should_be_on)
+
   // Either enough directions are covered, or no sound reserve could add one.
   claim result.is_short
     or Direction.all.count(

@@ -116,6 +116,57 @@ pub spec fn wakes_none_in_vain(
   }
 }
 
+// The direction has its minutes, or a sound station in use there would have them by `time`.
+spec fn is_done_by(
+  direction: Direction,
+  candidates: [Candidate],
+  done: [Direction],
+  time: Second,
+) -> Bool {
+  done.has(direction) or any other in candidates {
+    other.standing is :sound
+      and other.direction == direction
+      and (other.is_on or not other.is_reserve)
+      and other.finish <= time
+  }
+}
+
+// A station that's on and could finish is stopped only if the climbers lose no time by it: by when
+// it would have finished, others that are in use will have done its direction, or enough of them.
+pub spec fn stops_none_too_soon(
+  candidates: [Candidate],
+  done: [Direction],
+  needed: Int,
+  marked: [Bool],
+) -> Bool {
+  every i, candidate in candidates {
+    if candidate.is_on
+        and candidate.standing is not :low_battery | :too_late
+        and marked.get(i) == false {
+      is_done_by(candidate.direction, candidates, done, candidate.finish)
+        or Direction.all.count(
+          direction => is_done_by(direction, candidates, done, candidate.finish)
+        ) >= needed
+    }
+  }
+}
+
+// Doubt alone stops no reserve. One that's on, is heard and could finish runs just when it would if
+// it were sound.
+pub proof fn doubt_stops_no_reserve(
+  candidates: [Candidate],
+  done: [Direction],
+  needed: Int,
+  station: Int,
+) {
+  require 0 <= station < candidates.size and candidates[station].is_on
+  require candidates[station].standing is not :silent | :low_battery | :too_late
+
+  spec trusted =
+    candidates.with_item_at(station, Candidate { ..candidates[station], standing: :sound })
+  claim should_run(candidates, done, needed, station) == should_run(trusted, done, needed, station)
+}
+
 proof fn compare_sizes(set: Set<Direction>, list: [Direction]) {
   require every b in 0..list.size {
     every a in 0..b { list[a] != list[b] }

@@ -741,3 +741,21 @@ test "a station that has broken off is replaced only at the climbers' next summa
   day = play(plan, Conditions { stations: [Site {}, showery(600, 10, 4), Site {}, Site {}] })
   expect day.time_of(:reassessed(1, :broken_off)) == 902 and day.time_of(:woken(3, window)) == 902
 }
+
+type ShowerStart = Int where 600 <= it < 900
+
+test "whenever a shower falls on a reserve, having a spare doesn't delay the data" (
+  from: ShowerStart,
+  length: ClearSpell,
+  is_spare_beside_it: Bool,
+) {
+  set_time_limit(120s)
+  var plan = plan_for([station("Col", :n), station("Hut", :s), reserve("Ridge", :e)])
+  shower = Site { sky_blocked: during(from, from + length) }
+  sites: List<Site> = [Site {}, Site { fails_at: at(0) }, shower]
+  alone = play(plan, Conditions { stations: sites }).enough_at(plan) else panic("it had time")
+
+  plan.stations.push(reserve("Cave", if is_spare_beside_it { :e } else { :w }))
+  day = play(plan, Conditions { stations: sites + [Site {}] })
+  expect day.enough_at(plan) is some(time) and time <= alone
+}
