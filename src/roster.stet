@@ -162,6 +162,7 @@ pub fn choose(candidates: [Candidate], done: [Direction], needed: Int) -> Roster
     covers_no_more_than(candidates, done, others, covered, candidate.direction)
   }
 
+  proof stops_only_the_overtaken(candidates, done, needed, should_be_on)
   Roster { should_be_on, is_short }
 }
 
@@ -172,7 +173,7 @@ fn is_worth_running(candidate: Candidate, has_place: Bool, is_gap: Bool) -> Bool
   match candidate.standing {
     :sound | :slow | :broken_off => has_place
     :silent => candidate.is_on  // It may be only the radio that's down.
-    :poor_sky => is_gap         // The sky may clear.
+    :poor_sky => if candidate.is_on { has_place } else { is_gap }  // The sky may clear.
     :low_battery | :too_late => is_gap and candidate.is_on
   }
 }

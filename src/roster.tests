@@ -85,9 +85,14 @@ test "a reserve that can't finish runs on only while there are too few direction
   expect not runs(standing, is_on: false, sound: each(1, 2))
 }
 
-test "a reserve under a poor sky is tried only while there are too few directions" {
+test "a reserve under a poor sky that's behind is tried only while there are too few directions" {
   is_on = each(false, true)
   expect runs(:poor_sky, is_on, sound: 1) and not runs(:poor_sky, is_on, sound: 2)
+}
+
+test "a reserve under a poor sky isn't woken in place of a sound one, however far ahead it is" {
+  snowed_in = Candidate { ..reserve(:e, 700), standing: :poor_sky }
+  expect chosen([primary(:n), snowed_in, reserve(each(Direction.e, :w))]) == [0, 2]
 }
 
 test "a reserve in trouble doesn't run for a direction that a sound station covers" {
@@ -96,12 +101,13 @@ test "a reserve in trouble doesn't run for a direction that a sound station cove
   expect chosen([primary(:n), primary(:s, :silent), troubled]) == [0, 1]
 }
 
-test "a slow or broken-off reserve stays on beside the one woken for it, until that's ahead" {
-  slow = Candidate { ..reserve(:e, 1000, is_on: true), standing: each(Standing.slow, :broken_off) }
+test "a reserve that's in doubt stays on beside the one woken for it, until that's ahead" {
+  standing = each(Standing.slow, :broken_off, :poor_sky)
+  doubted = Candidate { ..reserve(:e, 1000, is_on: true), standing }
   side = each(Direction.e, :w)
-  expect chosen([primary(:n), slow, reserve(side, 999)]) == [0, 1, 2]
-  expect chosen([primary(:n), slow, reserve(side, 1001, is_on: true)]) == [0, 1, 2]
-  expect chosen([primary(:n), slow, reserve(side, 999, is_on: true)]) == [0, 2]
+  expect chosen([primary(:n), doubted, reserve(side, 999)]) == [0, 1, 2]
+  expect chosen([primary(:n), doubted, reserve(side, 1001, is_on: true)]) == [0, 1, 2]
+  expect chosen([primary(:n), doubted, reserve(side, 999, is_on: true)]) == [0, 2]
 }
 
 test "one slow station doesn't push out another" {

@@ -77,6 +77,7 @@ pub spec fn should_run(
   match candidate.standing {
     :sound | :slow | :broken_off => is_needed(candidates, done, needed, station)
     :silent => candidate.is_on
+    :poor_sky if candidate.is_on => is_needed(candidates, done, needed, station)
     :poor_sky => could_fill_gap
     :low_battery | :too_late => could_fill_gap and candidate.is_on
   }
@@ -165,6 +166,31 @@ pub proof fn doubt_stops_no_reserve(
   spec trusted =
     candidates.with_item_at(station, Candidate { ..candidates[station], standing: :sound })
   claim should_run(candidates, done, needed, station) == should_run(trusted, done, needed, station)
+}
+
+proof fn stops_only_the_overtaken(
+  candidates: [Candidate],
+  done: [Direction],
+  needed: Int,
+  marked: [Bool],
+) {
+  require every i, is_marked in marked { is_marked == should_run(candidates, done, needed, i) }
+  claim stops_none_too_soon(candidates, done, needed, marked)
+
+  prove every i, candidate in candidates {
+    if candidate.is_on {
+      Direction.all.count(direction => is_taken(direction, candidates, done, i))
+        <= Direction.all.count(
+          direction => is_done_by(direction, candidates, done, candidate.finish)
+        )
+    }
+  } by {
+    prove every direction: Direction {
+      if candidate.is_on and is_taken(direction, candidates, done, i) {
+        is_done_by(direction, candidates, done, candidate.finish)
+      }
+    }
+  }
 }
 
 proof fn compare_sizes(set: Set<Direction>, list: [Direction]) {
