@@ -1134,3 +1134,26 @@ test "the warning doesn't deny that a reserve is being woken" with scenarios {
 
     """
 }
+
+test "whichever stations are dead, there's a warning just if too few directions are left" (
+  are_dead: [Bool; 5],
+) with scenarios {
+  set_time_limit(120s)
+  plan = plans.read(plan_json)
+  var dead = List<(Text, Text)>(), left = Set<plans.Direction>()
+  for i, station in plan.stations {
+    if are_dead[i] {
+      dead.push((station.name, dead_from("05:00")))
+    } else {
+      left.add(station.direction)
+    }
+  }
+
+  news = run_day(example_plan("06:25"), at_stations(dead)).stdout
+  warnings = news.lines().filter_map(line => line.cut_text("WARNING: ").1)
+  if left.size >= plan.need.stations {
+    expect warnings.is_empty()
+  } else {
+    expect warnings == ["too few directions can be counted on, even with the reserves"]
+  }
+}
