@@ -307,7 +307,7 @@ test "a survey can still succeed long after the summit's battery has run flat" w
     06:10:00  Glacier 9m00s, summit reported to 06:09:00
     06:15:00  Glacier 10m00s, summit reported to 06:14:00
     06:15:02  Glacier (N): has gone silent
-    06:15:02  WARNING: too few directions can be counted on, and no reserve can help
+    06:15:02  WARNING: too few directions can be counted on, even with the reserves
     06:20:00  Glacier 10m00s, summit reported to 06:19:00
     06:22:02  TO THE CLIMBERS: your receiver has given out. Come down now.
     06:22:02  Glacier (N): told to switch off
@@ -681,7 +681,7 @@ test "the summit's bad sky ends a session, but isn't held against the station" w
     06:15:00  Glacier 10m40s, summit reported to 06:14:00
     06:20:00  Glacier 15m40s, summit reported to 06:19:00
     06:23:02  Glacier (N): can't get its minutes before the turnaround
-    06:23:02  WARNING: too few directions can be counted on, and no reserve can help
+    06:23:02  WARNING: too few directions can be counted on, even with the reserves
     06:25:00  Glacier 18m40s (latest piece 1m40s), summit reported to 06:24:00
     06:30:00  TO THE CLIMBERS: it's turnaround time. Come down now.
     06:30:00  Glacier (N): told to switch off

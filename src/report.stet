@@ -41,7 +41,7 @@ pub fn news(plan: Plan, now: Second, event: Event) -> Text {
     :reassessed(i, standing) => "{title(plan, i)}: {standing.description}"
     :station_unconfirmed(i) =>
       "{title(plan, i)}: never confirmed that it's off, and may hold more data"
-    :short_of_stations => "WARNING: too few directions can be counted on, and no reserve can help"
+    :short_of_stations => "WARNING: too few directions can be counted on, even with the reserves"
     :called(:leave) => "TO THE CLIMBERS: enough is safely recorded. You can leave."
     :called(:turn_around) => "TO THE CLIMBERS: it's turnaround time. Come down now."
     :called(:give_up) => "TO THE CLIMBERS: your receiver has given out. Come down now."
