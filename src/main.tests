@@ -1157,3 +1157,170 @@ test "whichever stations are dead, there's a warning just if too few directions 
     expect warnings == ["too few directions can be counted on, even with the reserves"]
   }
 }
+
+// Its silence wakes a reserve, its return stops that, and then it fails.
+const comes_back_and_fails = `{"fails_at": "2027-05-23T06:12:00Z", "radio_down": [`
+  + `{"from": "2027-05-23T06:00:00Z", "to": "2027-05-23T06:08:00Z"}]}`
+
+test "a silent reserve that missed its order to stop is ordered on again" with scenarios {
+  plan = example_plan("06:45").replace(`"satellites": 5`, `"satellites": 5, "session_minutes": 20`)
+  day = at_stations([
+    ("High Pass", comes_back_and_fails),
+    ("Lake", periods_of("radio_down", [("07:00", "25:00")])),
+  ])
+  result = run_day(plan, day)
+  expect result.exit_code == 0 and result.stderr == ""
+  expect result.stdout == """
+    Needed: 20 min of at least 5 shared satellites with 3 stations in different directions.
+    Sessions: at least 20 min, with gaps of at most 0 s.
+    Arrival 2027-05-23T06:00:00Z, turnaround 2027-05-23T06:45:00Z.
+
+    05:30:00  Glacier (N): told to be recording by 06:00:00
+    05:30:00  Monastery (SW): told to be recording by 06:00:00
+    05:30:00  High Pass (E): told to be recording by 06:00:00
+    06:04:42  High Pass (E): has gone silent
+    06:04:42  Lake (SE): reserve told to switch on now
+    06:05:00  Glacier 0m00s (latest piece 4m00s), Monastery 0m00s (latest piece 4m00s), High Pass 0m00s, Lake 0m00s, summit reported to 06:04:00
+    06:08:02  High Pass (E): can be counted on again
+    06:08:02  Lake (SE): told to switch off
+    06:10:00  Glacier 0m00s (latest piece 9m00s), Monastery 0m00s (latest piece 9m00s), High Pass 0m00s (latest piece 9m00s), summit reported to 06:09:00
+    06:15:00  Glacier 0m00s (latest piece 14m00s), Monastery 0m00s (latest piece 14m00s), High Pass 0m00s (latest piece 11m00s), summit reported to 06:14:00
+    06:16:42  High Pass (E): has gone silent
+    06:16:42  WARNING: too few directions can be counted on, even with the reserves
+    06:16:42  Lake (SE): reserve told to switch on now
+    06:16:43  Lake (SE): has gone silent
+    06:20:00  Glacier 0m00s (latest piece 19m00s), Monastery 0m00s (latest piece 19m00s), High Pass 0m00s (latest piece 11m00s), Lake 0m00s, summit reported to 06:19:00
+    06:20:02  Glacier (N): told to switch off
+    06:20:02  Monastery (SW): told to switch off
+    06:25:00  Glacier 20m03s, Monastery 20m03s, High Pass 0m00s (latest piece 11m00s), Lake 0m00s, summit reported to 06:24:00
+    06:25:04  Lake (SE): can be counted on again
+    06:29:04  TO THE CLIMBERS: enough is safely recorded. You can leave.
+    06:29:04  High Pass (E): told to switch off
+    06:29:04  Lake (SE): told to switch off
+    06:29:06  Climbers: confirmed, and on their way down
+    06:44:04  High Pass (E): never confirmed that it's off, and may hold more data
+
+    Success: 3 directions (N, SE, SW), with 3 needed.
+
+    Worth processing:
+      Summit + Glacier (N): 20m03s
+        Session 1: 20m03s
+          2027-05-23T06:00:00Z to 2027-05-23T06:20:03Z  20m03s
+      Summit + Monastery (SW): 20m03s
+        Session 1: 20m03s
+          2027-05-23T06:00:00Z to 2027-05-23T06:20:03Z  20m03s
+      Summit + Lake (SE): 20m22s
+        Session 1: 20m22s
+          2027-05-23T06:08:43Z to 2027-05-23T06:29:05Z  20m22s
+
+    Scraps, too short to process:
+      Summit + High Pass (E): 11m00s in 1 piece
+
+    Battery used:
+      Glacier (N): 25m03s
+      Monastery (SW): 23m03s
+      High Pass (E): 20m00s
+      Moraine (N): 0m00s
+      Lake (SE): 24m22s
+
+    """
+}
+
+test "a silent reserve isn't ordered on again if a sound one can be woken" with scenarios {
+  day = at_stations([
+    ("Glacier", comes_back_and_fails),
+    ("Lake", periods_of("radio_down", [("07:00", "25:00")])),
+  ])
+  result = run_day(northern_plan("07:00", "{glacier}, {lake}, {tarn}"), day)
+  expect result.exit_code == 0 and result.stderr == ""
+  expect result.stdout == """
+    Needed: 20 min of at least 5 shared satellites with 1 station.
+    Arrival 2027-05-23T06:00:00Z, turnaround 2027-05-23T07:00:00Z.
+
+    05:50:00  Glacier (N): told to be recording by 06:00:00
+    06:04:42  Glacier (N): has gone silent
+    06:04:42  Lake (SE): reserve told to switch on now
+    06:05:00  Glacier 0m00s, Lake 0m00s, summit reported to 06:04:00
+    06:08:02  Glacier (N): can be counted on again
+    06:08:02  Lake (SE): told to switch off
+    06:10:00  Glacier 9m00s, summit reported to 06:09:00
+    06:15:00  Glacier 11m00s, summit reported to 06:14:00
+    06:16:42  Glacier (N): has gone silent
+    06:16:42  Tarn (W): reserve told to switch on now
+    06:20:00  Glacier 11m00s, Tarn 0m17s, summit reported to 06:19:00
+    06:25:00  Glacier 11m00s, Tarn 5m17s, summit reported to 06:24:00
+    06:30:00  Glacier 11m00s, Lake 18m20s, Tarn 10m17s, summit reported to 06:29:00
+    06:35:00  Glacier 11m00s, Lake 18m20s, Tarn 15m17s, summit reported to 06:34:00
+    06:39:04  TO THE CLIMBERS: enough is safely recorded. You can leave.
+    06:39:04  Glacier (N): told to switch off
+    06:39:04  Tarn (W): told to switch off
+    06:39:06  Climbers: confirmed, and on their way down
+    06:54:04  Glacier (N): never confirmed that it's off, and may hold more data
+
+    Success: 1 direction (W), with 1 needed.
+
+    Worth processing:
+      Summit + Tarn (W): 20m22s
+        2027-05-23T06:18:43Z to 2027-05-23T06:39:05Z  20m22s
+
+    Short of 20 min:
+      Summit + Glacier (N): 11m00s
+        2027-05-23T06:00:00Z to 2027-05-23T06:11:00Z  11m00s
+      Summit + Lake (SE): 18m20s
+        2027-05-23T06:06:43Z to 2027-05-23T06:25:03Z  18m20s
+
+    Battery used:
+      Glacier (N): 14m00s
+      Lake (SE): 20m20s
+      Tarn (W): 22m22s
+
+    """
+}
+
+test "a silent reserve that's ordered on again is left on until it answers" with scenarios {
+  day = at_stations([
+    ("Glacier", periods_of("radio_down", [("00:00", "08:00"), ("09:00", "16:00")])),
+    ("Lake", periods_of("radio_down", [("07:00", "18:00")])),
+  ])
+  result = run_day(northern_plan("07:00", "{glacier}, {lake}"), day)
+  expect result.exit_code == 0 and result.stderr == ""
+  expect result.stdout == """
+    Needed: 20 min of at least 5 shared satellites with 1 station.
+    Arrival 2027-05-23T06:00:00Z, turnaround 2027-05-23T07:00:00Z.
+
+    05:50:00  Glacier (N): told to be recording by 06:00:00
+    06:04:42  Glacier (N): has gone silent
+    06:04:42  Lake (SE): reserve told to switch on now
+    06:05:00  Glacier 0m00s, Lake 0m00s, summit reported to 06:04:00
+    06:08:02  Glacier (N): can be counted on again
+    06:08:02  Lake (SE): told to switch off
+    06:10:00  Glacier 8m00s, summit reported to 06:09:00
+    06:13:42  Glacier (N): has gone silent
+    06:13:42  WARNING: too few directions can be counted on, even with the reserves
+    06:13:42  Lake (SE): reserve told to switch on now
+    06:13:43  Lake (SE): has gone silent
+    06:15:00  Glacier 8m00s, Lake 0m00s, summit reported to 06:14:00
+    06:16:02  Glacier (N): can be counted on again
+    06:18:04  Lake (SE): can be counted on again
+    06:18:04  Lake (SE): told to switch off
+    06:20:00  Glacier 19m00s, Lake 11m22s, summit reported to 06:19:00
+    06:20:02  TO THE CLIMBERS: enough is safely recorded. You can leave.
+    06:20:02  Glacier (N): told to switch off
+    06:20:04  Climbers: confirmed, and on their way down
+
+    Success: 1 direction (N), with 1 needed.
+
+    Worth processing:
+      Summit + Glacier (N): 20m03s
+        2027-05-23T06:00:00Z to 2027-05-23T06:20:03Z  20m03s
+
+    Short of 20 min:
+      Summit + Lake (SE): 11m22s
+        2027-05-23T06:06:43Z to 2027-05-23T06:18:05Z  11m22s
+
+    Battery used:
+      Glacier (N): 22m03s
+      Lake (SE): 13m22s
+
+    """
+}
