@@ -166,6 +166,13 @@ pub fn Coordinator.step(edit self, now: Second, heard: [Message]) -> Step {
     is_told(i, result.to_stations, contact, (old @contacts)[i])
   }
 
+  // A silent station may be recording what's missing, so no order, new or repeated, stops it then.
+  claim if @first_call is none and @team.arrival < @plan.turnaround {
+    every (i, order) in result.to_stations {
+      if @is_silent_in_gap(i) { order.window is not none }
+    }
+  }
+
   // No battery goes to a direction that has its minutes.
   claim every i, station in @plan.stations {
     if goal.is_done(@plan, @ledger, station.direction) { @contacts[i].window is none }

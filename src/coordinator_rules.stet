@@ -109,6 +109,15 @@ spec fn Coordinator.has_right_windows(self, before: [Contact]) -> Bool {
     }
 }
 
+// There are too few directions, and this station is silent in one of those that are missing.
+spec fn Coordinator.is_silent_in_gap(self, station: Int) -> Bool {
+  candidate = @candidates.get(station) else return false
+  done = Direction.all.filter(direction => goal.is_done(@plan, @ledger, direction))
+  candidate.standing is :silent
+    and roster.are_too_few(@candidates, done, @plan.need.stations)
+    and not roster.is_within_reach(candidate.direction, @candidates, done)
+}
+
 // Each order says what its own station should now be doing.
 spec fn are_current(orders: [(Int, Order)], contacts: [Contact]) -> Bool {
   every (i, order) in orders {

@@ -18,7 +18,11 @@ spec fn directions_covered(candidates: [Candidate], done: [Direction], marked: [
 }
 
 // The direction has its minutes, or has a sound station, whether that's on or asleep.
-spec fn is_within_reach(direction: Direction, candidates: [Candidate], done: [Direction]) -> Bool {
+pub spec fn is_within_reach(
+  direction: Direction,
+  candidates: [Candidate],
+  done: [Direction],
+) -> Bool {
   done.has(direction) or any candidate in candidates {
     candidate.standing is :sound and candidate.direction == direction
   }

@@ -759,3 +759,24 @@ test "whenever a shower falls on a reserve, having a spare doesn't delay the dat
   day = play(plan, Conditions { stations: sites + [Site {}] })
   expect day.enough_at(plan) is some(time) and time <= alone
 }
+
+type Relief = Int where 300 <= it <= 600
+type Absence = Int where 240 <= it <= 560
+type Slack = Int where 0 <= it <= 600
+
+test "a reserve that missed its order to stop loses nothing by it, once it's needed again" (
+  relieved_at: Relief,
+  absence: Absence,
+  slack: Slack,
+  session_minutes: SessionMinutes,
+) {
+  set_time_limit(120s)
+
+  // With little slack, a reserve that had really stopped couldn't finish.
+  plan = Plan { ..with_sessions(session_minutes, gap_seconds: 0), turnaround: 901 + slack }
+  hut = Site { radio_down: during(100, relieved_at), fails_at: at(relieved_at + 30) }
+  ridge = Site { radio_down: during(relieved_at, relieved_at + absence) }
+  day = play(plan, Conditions { stations: [Site {}, hut, Site {}, ridge] })
+  expect day.time_of(:stopped(3)) is some(time) and time <= relieved_at + 22
+  expect day.enough_at(plan) == 900 and goal.is_met(plan, day.outcome.ledger)
+}
