@@ -15,6 +15,7 @@
 9. Every session that's listed is long enough, has no longer gap than we allowed, and none is left out.
 10. While the survey is gathering data, we're asked for a summary just as often as the plan says.
 11. A reserve that's on with a poor sky runs as long as it would if it were counted on.
+12. While we're expected in time, uncalled and short of directions, no silent reserve in a missing direction is told to stop.
 
 ## Other rules
 - Any two of the eight compass points are different directions, even neighbors such as N and NE.
@@ -41,10 +42,11 @@
 - A station is slow if at its pace it wouldn't have its minutes by the turnaround, or before its battery gives out. The pace applies to the seconds that it hasn't reported yet. It then isn't counted on until its pace is perfect again. The news gives any other reason first.
 - A station has broken off if each of the `gap_seconds` + 1 seconds straight after one of its scraps was a chance that didn't count. It then isn't counted on until a later piece becomes a session. The news gives any other reason first, even slowness.
 - Slowness or breaking off only ever wakes another reserve. The station itself runs just when it would if it were counted on, with the others judged as they are.
-- A reserve is woken only if too few directions can be counted on, and only if it could finish. The one that would finish first is chosen. It goes back to sleep when enough others are level with it or ahead, allowing for any warm-up that they say they still need.
+- A reserve is woken only if too few directions can be counted on, and, unless it's silent, only if it could finish. The one that would finish first is chosen. It goes back to sleep when enough others are level with it or ahead, allowing for any warm-up that they say they still need.
 - A reserve that's on and has a poor sky stays on in the same way as a slow one, and another is woken beside it. Once it's off, it's woken only while there are too few directions, and no sound station lies in its own.
 - A reserve that can't finish runs on only while there are too few directions, and no sound station lies in its own.
 - A reserve that goes silent is left on, since it may be only its radio.
+- A silent reserve that hasn't confirmed its order to switch off is ordered on again when there are too few directions and its own is one of those missing, even if it seems unable to finish. It isn't counted on, so that's only when no sound reserve can make up the number. The news is as for any waking. It's then left on like any silent reserve, and judged as usual once it answers.
 - The turnaround message is also sent if "you can leave" hasn't been confirmed by then, and it wins a tie. All receivers stop by themselves at the turnaround.
 - After the first call, stations have `collect_minutes` to send the rest, or until `collect_minutes` after the turnaround if that call was about the summit's receiver. The survey ends sooner if all have confirmed. Climbers who don't answer are called for 15 minutes after the turnaround, or for `collect_minutes` if that's longer. Summaries that come in that time count, so a survey that was called off can still succeed.
 - The battery used is as of the end of the survey. A station that never heard its order to stop goes on using more.

@@ -22,7 +22,7 @@ See [examples/plan.json](examples/plan.json). Times are RFC 3339, and are printe
 | `collect_minutes` (15) | How long to wait for late summaries at the end. Climbers who don't answer are called for this long after the turnaround, or for 15 minutes if that's longer |
 | `summit_poll_minutes` | How many minutes apart the climbers are asked for a summary, from 1 to 60. Without it, they're asked every 20 seconds |
 
-A reserve is also woken for a station that wouldn't finish at its recent pace. Pace is a guess: trouble that starts late can still fail a tight day. A reserve that's slow or has a poor sky runs on beside the one that's woken for it, until others have caught up.
+A reserve is also woken for a station that wouldn't finish at its recent pace. Pace is a guess: trouble that starts late can still fail a tight day. A reserve that's slow or has a poor sky runs on beside the one that's woken for it, until others have caught up. A silent one that may have missed its order to switch off is ordered on again if its direction is needed.
 
 ### Sessions
 Processing needs long, unbroken stretches, and `session_minutes` says how long. A pair's spans that are at most `gap_seconds` apart make one piece, and the gaps add nothing to its length. A piece of at least `session_minutes` is a session, and only sessions give a station its minutes. The results list each session with its spans. Shorter pieces are scraps, which are only totaled. Without `session_minutes`, every second that counts will do.
@@ -73,8 +73,9 @@ The coordinator takes one step in each simulated second: it hears what has come,
 These rules are about orders, and a station that doesn't hear its order carries on as before. The proofs take three things as given, which are only tested: when the climbers are expected, whether each station is sound (can be counted on) or why not, and when each would finish.
 - Every station is ordered off once the climbers have been called, and while they aren't expected before the turnaround. So is each station whose direction has its minutes.
 - While the climbers are expected in time and haven't been called, the stations that are ordered on are exactly those that the rules in NOTES.md call for. Either enough directions have their minutes or a sound station that's ordered on, or no sound station could add another direction.
-- No reserve is woken that's judged to be silent, or unable to finish even at a perfect pace. One is woken only if there would be too few directions without it, and its own would be one of those missing. But a reserve that's slow or has broken off is woken just when it would be if it were sound, even if a second one is woken to cover for it.
+- No reserve is woken that's judged to be unable to finish even at a perfect pace. A silent one isn't judged on that, and is woken only if it hasn't confirmed its order to switch off. A reserve is woken only if there would be too few directions without it, and its own would be one of those missing. But a reserve that's slow or has broken off is woken just when it would be if it were sound, even if a second one is woken to cover for it.
 - A reserve that's on and is judged to be slow, broken off or under a poor sky stays on just when it would if it were sound. While the climbers are expected in time and haven't been called, a station that could finish is ordered off only if it's been caught up: its own direction, or enough directions, have their minutes or a sound station that would finish no later. A sleeping reserve doesn't count for that.
+- While the climbers are expected in time, haven't been called and are short of directions, no order to switch off is sent or repeated to a station that's judged to be silent in a missing direction.
 - A changed order is sent at once, unless it's to switch off and the station has already confirmed it. A station's times for recording change only by an order that it has just heard, and an older order never undoes a newer one. An overtaken reply doesn't undo a confirmation or replace a newer battery reading.
 
 ## What's only tested

@@ -255,6 +255,11 @@ fn Coordinator.call_team(edit self, now: Second, edit events: List<Event>) -> Te
 }
 
 fn Coordinator.assess(self, now: Second, index: Int) -> Candidate {
+  // A station that has confirmed its order to switch off isn't silent, so it can't be woken as one.
+  claim if result.standing is :silent and not result.is_on {
+    @contacts[index].confirmed_number != @contacts[index].order_number
+  }
+
   contact = @contacts[index]
   missing = goal.missing(@plan, @ledger, index)
   forecast = contact.forecast(now, @team.arrival, @team.received_through, missing)

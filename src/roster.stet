@@ -172,7 +172,8 @@ fn is_worth_running(candidate: Candidate, has_place: Bool, is_gap: Bool) -> Bool
   if not candidate.is_reserve { return true }
   match candidate.standing {
     :sound | :slow | :broken_off => has_place
-    :silent => candidate.is_on  // It may be only the radio that's down.
+    // It may be only the radio that's down, and then it may have missed an order to switch off.
+    :silent => candidate.is_on or is_gap
     :poor_sky => if candidate.is_on { has_place } else { is_gap }  // The sky may clear.
     :low_battery | :too_late => is_gap and candidate.is_on
   }

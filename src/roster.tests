@@ -74,9 +74,13 @@ fn runs(standing: Standing, is_on: Bool, sound: Int) -> Bool {
   chosen([primary(:n), south, Candidate { ..reserve(:e, is_on: is_on), standing }]).has(2)
 }
 
-test "a reserve that goes silent is left on, but one that's off isn't woken" {
-  sound = each(1, 2)
-  expect runs(:silent, is_on: true, sound: sound) and not runs(:silent, is_on: false, sound: sound)
+test "a silent reserve is left on, and is ordered on again only for a direction that's missing" {
+  expect runs(:silent, is_on: true, sound: each(1, 2))
+  expect runs(:silent, is_on: false, sound: 1) and not runs(:silent, is_on: false, sound: 2)
+
+  silent = Candidate { ..reserve(:n), standing: :silent }
+  expect chosen([primary(:n), primary(:s, :silent), silent]) == [0, 1]
+  expect chosen([primary(:s, :silent), silent], done: [:n]) == [0]
 }
 
 test "a reserve that can't finish runs on only while there are too few directions" {

@@ -80,7 +80,7 @@ pub spec fn should_run(
     and not is_within_reach(candidate.direction, candidates, done)
   match candidate.standing {
     :sound | :slow | :broken_off => is_needed(candidates, done, needed, station)
-    :silent => candidate.is_on
+    :silent => candidate.is_on or could_fill_gap
     :poor_sky if candidate.is_on => is_needed(candidates, done, needed, station)
     :poor_sky => could_fill_gap
     :low_battery | :too_late => could_fill_gap and candidate.is_on
@@ -99,9 +99,10 @@ pub spec fn covers_what_it_can(
   }
 }
 
-// Each reserve that's woken could finish. Without it there would be too few directions, and its own
-// would be one of those missing. One that's slow or has broken off has to be needed just as a sound
-// one would, which leaves out the reserves that are woken because it's in doubt.
+// Each reserve that's woken could finish, or is silent and may never have stopped. Without it there
+// would be too few directions, and its own would be one of those missing. One that's slow or has
+// broken off has to be needed just as a sound one would, which leaves out the reserves that are
+// woken because it's in doubt.
 pub spec fn wakes_none_in_vain(
   candidates: [Candidate],
   done: [Direction],
@@ -113,7 +114,7 @@ pub spec fn wakes_none_in_vain(
       if candidate.standing is :slow | :broken_off {
         is_needed(candidates, done, needed, i)
       } else {
-        candidate.standing is :sound | :poor_sky
+        candidate.standing is :sound | :poor_sky | :silent
           and not is_covered(candidate.direction, candidates, done, marked.with_item_at(i, false))
           and directions_covered(candidates, done, marked.with_item_at(i, false)) < needed
       }
