@@ -1,7 +1,9 @@
 # Notes
 
 ## Open questions
-- Is it acceptable that a long `summit_poll_minutes` also delays a reserve? A station's pace and its breaks are judged on seconds that both ends have reported, so they're noticed only at the climbers' next summary, and that can fail a day which a reserve would have saved. The ticket doesn't list this among the costs that it accepts, but it fixes both how often the climbers are asked and how stations are judged. So for now the reserve waits for that summary.
+Both use examples/plan.json with `session_minutes` 20.
+- Should a reserve that has missed its order to switch off be ordered on again before it counts as silent? For now it isn't if it seems unable to finish, so the old order can still stop it. With the turnaround at 06:33, High Pass's radio down from 06:00 to 06:10 and its sky blocked from 06:12 to 06:14, and Lake's radio down from 06:10 to 06:14:30, the day fails. If Lake's radio stays down until 06:16, it succeeds.
+- Should a reserve that's ordered on again be believed when it says that it's already warm? For now it's judged as usual, as needing a whole warm-up from that order, so for that long it can seem later than it is. With the turnaround at 06:35, High Pass's radio down from 06:00 to 06:08 and its failure at 06:12, and Lake's radio down from 06:07 to 06:17, the news says that Lake "can't get its minutes". It's left on, and has them at 06:29:04.
 
 ## Rules that must always hold
 1. A second counts only if the summit and the station both recorded enough of the same satellites in it.
@@ -42,7 +44,7 @@
 - A station is slow if at its pace it wouldn't have its minutes by the turnaround, or before its battery gives out. The pace applies to the seconds that it hasn't reported yet. It then isn't counted on until its pace is perfect again. The news gives any other reason first.
 - A station has broken off if each of the `gap_seconds` + 1 seconds straight after one of its scraps was a chance that didn't count. It then isn't counted on until a later piece becomes a session. The news gives any other reason first, even slowness.
 - Slowness or breaking off only ever wakes another reserve. The station itself runs just when it would if it were counted on, with the others judged as they are.
-- A reserve is woken only if too few directions can be counted on, and, unless it's silent, only if it could finish. The one that would finish first is chosen. It goes back to sleep when enough others are level with it or ahead, allowing for any warm-up that they say they still need.
+- A reserve is woken only if too few directions can be counted on, and, unless it's silent, only if it could finish. The one that would finish first is chosen, and a tie goes to the first in the plan. It goes back to sleep when enough others are level with it or ahead, allowing for any warm-up that they say they still need.
 - A reserve that's on and has a poor sky stays on in the same way as a slow one, and another is woken beside it. Once it's off, it's woken only while there are too few directions, and no sound station lies in its own.
 - A reserve that can't finish runs on only while there are too few directions, and no sound station lies in its own.
 - A reserve that goes silent is left on, since it may be only its radio.

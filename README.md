@@ -32,7 +32,7 @@ After a break, a station needs a whole new session, however little it lacks. If 
 ### Sparing the climbers' radio
 Each answer costs the climbers charge. With `summit_poll_minutes`, they're asked at `start` and then that many minutes apart, and a lost request or answer isn't made up. Stations are still asked every 20 seconds. A call to come down still goes out at once, and is repeated every 20 seconds until it's confirmed.
 
-Stations then run longer, and enough data, a changed arrival or a dead receiver is heard of later. A station that's slow or has broken off is noticed later too, since that takes the summit's reports. So a long interval can fail a tight day that a reserve would have saved.
+Stations then run longer, and enough data, a changed arrival or a dead receiver is heard of later. A station that's slow or has broken off is noticed later too, since that takes the summit's reports.
 
 ## The conditions
 This optional file says what goes wrong, which the coordinator learns only by radio. See [examples/storm.json](examples/storm.json). `climbers` has their real `arrival`, and `known_at`, the time from which they know it. `summit`, and each of `stations` by name, may have these:
@@ -44,6 +44,12 @@ This optional file says what goes wrong, which the coordinator learns only by ra
 | `horizon_degrees` (10) | Lower satellites can't be seen |
 | `battery_minutes` | What the battery really holds |
 | `fails_at` | When the receiver dies |
+
+## Limits
+- A long `summit_poll_minutes` can delay a reserve, and so fail a tight day. It can also spend batteries on climbers who are late, and on a weak link keep them up until the turnaround.
+- A reserve can be spent while the summit has no sky.
+- Each station shares its minutes with the summit, and needn't share any with another station.
+- A station that never confirms that it's off may run flat after the survey ends.
 
 ## What's proved
 The proofs are about what's recorded and what's sent by radio. All that's printed is only tested, including the lines "TO THE CLIMBERS" and the results.

@@ -1,4 +1,5 @@
 # Reviews
+The owner has decided every case below. The first review's case 1, and the second's cases 2 and 3, have been fixed. The rest stand as built.
 
 ## 2027-01-09, at a8f4974
 No bug found: nothing that I saw breaks SPEC.md, README.md or NOTES.md.
