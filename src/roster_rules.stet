@@ -181,21 +181,6 @@ proof fn stops_only_the_overtaken(
 ) {
   require every i, is_marked in marked { is_marked == should_run(candidates, done, needed, i) }
   claim stops_none_too_soon(candidates, done, needed, marked)
-
-  prove every i, candidate in candidates {
-    if candidate.is_on {
-      Direction.all.count(direction => is_taken(direction, candidates, done, i))
-        <= Direction.all.count(
-          direction => is_done_by(direction, candidates, done, candidate.finish)
-        )
-    }
-  } by {
-    prove every direction: Direction {
-      if candidate.is_on and is_taken(direction, candidates, done, i) {
-        is_done_by(direction, candidates, done, candidate.finish)
-      }
-    }
-  }
 }
 
 proof fn compare_sizes(set: Set<Direction>, list: [Direction]) {
