@@ -1,10 +1,5 @@
 # Notes
 
-## Open questions
-Both use examples/plan.json with `session_minutes` 20.
-- Should a reserve that has missed its order to switch off be ordered on again before it counts as silent? For now it isn't if it seems unable to finish, so the old order can still stop it. With the turnaround at 06:33, High Pass's radio down from 06:00 to 06:10 and its sky blocked from 06:12 to 06:14, and Lake's radio down from 06:10 to 06:14:30, the day fails. If Lake's radio stays down until 06:16, it succeeds.
-- Should a reserve that's ordered on again be believed when it says that it's already warm? For now it's judged as usual, as needing a whole warm-up from that order, so for that long it can seem later than it is. With the turnaround at 06:35, High Pass's radio down from 06:00 to 06:08 and its failure at 06:12, and Lake's radio down from 06:07 to 06:17, the news says that Lake "can't get its minutes". It's left on, and has them at 06:29:04.
-
 ## Rules that must always hold
 1. A second counts only if the summit and the station both recorded enough of the same satellites in it.
 2. No second counts twice, and none is lost, however reports overlap, repeat or overtake each other.

@@ -50,6 +50,8 @@ This optional file says what goes wrong, which the coordinator learns only by ra
 - A reserve can be spent while the summit has no sky.
 - Each station shares its minutes with the summit, and needn't share any with another station.
 - A station that never confirms that it's off may run flat after the survey ends.
+- Until a reserve counts as silent, an order to switch off that it missed can still stop it when it's needed again, and so fail a tight day.
+- A reserve that's ordered on again is judged as needing a whole warm-up, so for a few minutes the news may wrongly say that it can't finish.
 
 ## What's proved
 The proofs are about what's recorded and what's sent by radio. All that's printed is only tested, including the lines "TO THE CLIMBERS" and the results.
