@@ -25,12 +25,12 @@ See [examples/plan.json](examples/plan.json). Times are RFC 3339, and are printe
 A reserve is also woken for a station that wouldn't finish at its recent pace. Pace is a guess: trouble that starts late can still fail a tight day. A reserve that's slow or has a poor sky runs on beside the one that's woken for it, until others have caught up. A silent one that may have missed its order to switch off is ordered on again if its direction is needed.
 
 ### Sessions
-Processing needs long, unbroken stretches, and `session_minutes` says how long. A pair's spans that are at most `gap_seconds` apart make one piece, and the gaps add nothing to its length. A piece of at least `session_minutes` is a session, and only sessions give a station its minutes. The results list each session with its spans. Shorter pieces are scraps, which are only totaled. Without `session_minutes`, every second that counts will do.
+Processing needs long, unbroken stretches, and `session_minutes` says how long. A pair's spans that are at most `gap_seconds` apart make one piece, whatever caused the gaps, and the gaps add nothing to its length. A piece of at least `session_minutes` is a session, and only sessions give a station its minutes, each in full from the moment that it's long enough. The results list each session with its spans. Shorter pieces are scraps, which are only totaled. Without `session_minutes`, every second that counts will do.
 
 After a break, a station needs a whole new session, however little it lacks. If it loses its own sky short of a session, for longer than `gap_seconds`, it has broken off, and isn't counted on until it has a new session. It runs on, and a reserve is woken beside it if one is needed. That's a guess too: a late break can still fail a tight day.
 
 ### Sparing the climbers' radio
-Each answer costs the climbers charge. With `summit_poll_minutes`, they're asked at `start` and then that many minutes apart, and a lost request or answer isn't made up. Stations are still asked every 20 seconds. A call to come down still goes out at once, and is repeated every 20 seconds until it's confirmed.
+Each answer costs the climbers charge. With `summit_poll_minutes`, they're asked at `start` and then that many minutes apart, and a lost request or answer neither brings an extra request nor moves the next. Stations are still asked every 20 seconds. A call to come down still goes out at once, and is repeated every 20 seconds until it's confirmed.
 
 Stations then run longer, and enough data, a changed arrival or a dead receiver is heard of later. A station that's slow or has broken off is noticed later too, since that takes the summit's reports.
 
