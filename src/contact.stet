@@ -1,10 +1,6 @@
-// The coordinator's line to one station: what it has been told, what it has answered, and so how
-// far it can be counted on.
+// The coordinator's line to one station: what it has been told, and what it has answered.
 import ./messages { Order, StationReply, poll_interval }
-import ./outlook { Outlook }
-import ./pace { Pace }
 import ./plans { Station }
-import ./shortfall { Shortfall }
 import ./spans { Second, Span }
 
 pub type Contact {
@@ -14,7 +10,6 @@ pub type Contact {
   pub readonly confirmed_number: Int = 0,
   next_poll: Second,
   pub readonly received_through: Second,
-  pub readonly outlook: Outlook,
   quiet_since: Second,
   powered_at: Second,  // When its window has it switch on, if it has one.
   warm_at: Second,     // By its own word, which is later than planned if its order was held up.
@@ -22,12 +17,11 @@ pub type Contact {
   battery_read_at: Second,
 }
 
-pub fn Contact.new(station: Station, min_satellites: Int, start: Second) -> Contact {
+pub fn Contact.new(station: Station, start: Second) -> Contact {
   Contact {
     warmup: station.warmup(),
     next_poll: start,
     received_through: start,
-    outlook: Outlook(min_satellites, start),
     quiet_since: start,
     powered_at: start,
     warm_at: start,
@@ -63,7 +57,6 @@ pub fn Contact.hear(edit self, now: Second, reply: StationReply) {
   @quiet_since = now
   @confirmed_number = max(@confirmed_number, reply.order_number)
   @received_through = max(@received_through, reply.summary.through)
-  @outlook.add(reply.summary)
   if reply.summary.warm_at is some(time) { @warm_at = max(@warm_at, time) }
 
   // The first reading of a flat battery is kept, since it's the nearest to when it gave out.
@@ -81,43 +74,14 @@ pub fn Contact.is_silent(self, now: Second, patience: Int) -> Bool {
 }
 
 // The first second that it has yet to report, and could record in if it were on.
-fn Contact.unknown_from(self, now: Second, arrival: Second) -> Second {
+pub fn Contact.unknown_from(self, now: Second, arrival: Second) -> Second {
   ready_at = max(@power_time(now, arrival) + @warmup, @warm_at)
   max(ready_at, @received_through)
 }
 
-pub data Forecast { finish: Second, battery_end: Second }
-
-// When it would have its minutes if it were on and all went well, and when its battery would give
-// out. Seconds that it has yet to report are taken to be good, and so are its clear ones that the
-// summit has yet to report.
-pub fn Contact.forecast(
-  self,
-  now: Second,
-  arrival: Second,
-  summit_through: Second,
-  missing: Shortfall,
-) -> Forecast {
-  Forecast {
-    finish: @outlook.finish(max(arrival, summit_through), missing, @unknown_from(now, arrival)),
-    battery_end: max(@power_time(now, arrival), @battery_read_at) + @battery_left,
-  }
-}
-
-// The same, if the seconds that it has yet to report go at this pace. It's none if it would never
-// finish.
-pub fn Contact.forecast_at(
-  self,
-  pace: Pace,
-  now: Second,
-  arrival: Second,
-  summit_through: Second,
-  missing: Shortfall,
-) -> Forecast? {
-  at_best = @forecast(now, arrival, summit_through, missing)
-  from = @unknown_from(now, arrival)
-  if at_best.finish <= from { return at_best }
-  Forecast { ..at_best, finish: from + (try pace.time_for(at_best.finish - from)) }
+// When its battery would give out, if it were on.
+pub fn Contact.battery_end(self, now: Second, arrival: Second) -> Second {
+  max(@power_time(now, arrival), @battery_read_at) + @battery_left
 }
 
 // Returns the message that's due now, if any.

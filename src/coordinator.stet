@@ -1,14 +1,13 @@
 // Turns what's heard into orders and news, a second at a time. It uses no radio and no clock.
 part coordinator_rules
 
-import ./breaks { Breaks }
 import ./contact { Contact }
 import ./goal
+import ./judge { Evidence, Judge, Standing }
 import ./messages { Call, Message, Node, Order, TeamPoll }
 import ./overlap { Ledger, Satellites, observed }
-import ./pace { Pace }
 import ./plans { Direction, Plan }
-import ./roster { Candidate, Standing }
+import ./roster { Candidate }
 import ./spans { Second, Span }
 import ./team { Team }
 
@@ -40,22 +39,12 @@ pub data Step {
   is_last: Bool = false,
 }
 
-type Sky {
-  judged_through: Second,
-  pace: Pace,
-  breaks: Breaks,
-  is_slow: Bool = false,
-  is_poor: Bool = false,   // By what it shares with the summit.
-  is_blind: Bool = false,  // By its own reports alone.
-}
-
 pub type Coordinator {
   pub readonly plan: Plan,
   pub readonly ledger: Ledger,
   team: Team,
   contacts: List<Contact>,
-  skies: List<Sky>,
-  standings: List<Standing>,  // As last announced.
+  judges: List<Judge>,
   is_short: Bool = false,
   first_call: (Second, Call)? = none,
   candidates: ProofOnly<List<Candidate>> = proof_only([]),  // As they were last judged.
@@ -87,13 +76,8 @@ pub fn Coordinator.new(plan: Plan) -> Coordinator {
     plan,
     ledger: Ledger(plan.stations.size, plan.need.satellites, plan.need.rule()),
     team: Team(plan.start, plan.arrival, plan.turnaround, plan.summit_poll_minutes),
-    contacts: plan.stations.map(station => Contact(station, plan.need.satellites, plan.start)),
-    skies: List.filled(plan.stations.size, Sky {
-      judged_through: plan.start,
-      pace: Pace(plan.patience, plan.start),
-      breaks: Breaks(),
-    }),
-    standings: List.filled(plan.stations.size, Standing.sound),
+    contacts: plan.stations.map(station => Contact(station, plan.start)),
+    judges: List.filled_by(plan.stations.size, i => Judge(plan, i)),
   }
 }
 
@@ -231,6 +215,7 @@ fn Coordinator.hear(edit self, now: Second, message: Message, edit events: List<
     :station_reply(reply) => {
       @ledger.add_station_report(reply.station, reply.summary.observations)
       @contacts[reply.station].hear(now, reply)
+      @judges[reply.station].hear(reply.summary)
     }
     :team_reply(reply) => {
       @ledger.add_summit_report(reply.summary.observations)
@@ -254,97 +239,8 @@ fn Coordinator.call_team(edit self, now: Second, edit events: List<Event>) -> Te
   poll
 }
 
-fn Coordinator.assess(self, now: Second, index: Int) -> Candidate {
-  // A station that has confirmed its order to switch off isn't silent, so it can't be woken as one.
-  claim if result.standing is :silent and not result.is_on {
-    @contacts[index].confirmed_number != @contacts[index].order_number
-  }
-
-  contact = @contacts[index]
-  missing = goal.missing(@plan, @ledger, index)
-  forecast = contact.forecast(now, @team.arrival, @team.received_through, missing)
-  is_still_gathering = forecast.finish > contact.received_through
-  sky = @skies[index]
-  standing: Standing = if contact.is_silent(now, @plan.patience) {
-    :silent
-  } else if forecast.finish > @plan.turnaround {
-    :too_late
-  } else if forecast.finish > forecast.battery_end {
-    :low_battery
-  } else if sky.is_poor or (sky.is_blind and is_still_gathering) {
-    :poor_sky
-  } else if sky.is_slow {
-    :slow
-  } else if sky.breaks.has_broken_off {
-    :broken_off
-  } else {
-    :sound
-  }
-
-  station = @plan.stations[index]
-  Candidate {
-    direction: station.direction,
-    is_reserve: station.is_reserve,
-    is_on: contact.window is not none,
-    standing,
-    finish: forecast.finish,
-  }
-}
-
-// A station's sky is poor if it wasted most of the latest stretch that both ends have reported. It
-// stays so until half of a stretch counts, since sleeping or warming up says nothing about the sky.
-fn Coordinator.judge_skies(edit self) {
-  for i, edit sky in @skies {
-    to = min(@contacts[i].received_through, @team.received_through)
-    if to <= sky.judged_through { continue }
-    stretch = Span { from: max(to - @plan.patience, @plan.start), to }
-    sky.judged_through = to
-    sky.is_poor = if sky.is_poor {
-      @ledger.usable_seconds_in(i, stretch) * 2 < @plan.patience
-    } else {
-      @ledger.wasted_seconds(i, stretch) * 2 > @plan.patience
-    }
-  }
-}
-
-// While the summit's reports are too far behind to judge by, a station's own can still condemn it.
-fn Coordinator.judge_outlooks(edit self) {
-  for i, edit sky in @skies {
-    contact = @contacts[i]
-    from = contact.received_through - @plan.patience
-    sky.is_blind = if sky.is_blind {
-      contact.outlook.clear_seconds(from) * 2 < @plan.patience
-    } else {
-      @team.received_through < from and contact.outlook.blind_seconds(from) * 2 > @plan.patience
-    }
-  }
-}
-
-// A station is slow if it couldn't finish at its pace, and stays so until its pace is perfect.
-fn Coordinator.judge_paces(edit self, now: Second) {
-  for i, edit sky in @skies {
-    contact = @contacts[i]
-    sky.pace.catch_up(@ledger, i, min(contact.received_through, @team.received_through))
-    if sky.pace.is_perfect() {
-      sky.is_slow = false
-    } else if not sky.is_slow {
-      missing = goal.missing(@plan, @ledger, i)
-      forecast = contact.forecast_at(sky.pace, now, @team.arrival, @team.received_through, missing)
-      would_finish =
-        forecast is some(times) and times.finish <= min(@plan.turnaround, times.battery_end)
-      sky.is_slow = not would_finish
-    }
-  }
-}
-
-fn Coordinator.judge_breaks(edit self) {
-  for i, edit sky in @skies {
-    sky.breaks.catch_up(@ledger, i, min(@contacts[i].received_through, @team.received_through))
-  }
-}
-
 // Returns whether each station should be on.
-fn Coordinator.choose_stations(edit self, now: Second, edit events: List<Event>) -> List<Bool> {
+fn Coordinator.review_stations(edit self, now: Second, edit events: List<Event>) -> List<Bool> {
   claim result.size == @contacts.size
   claim if @first_call is none {
     describes(@candidates, @plan, @contacts) and @is_right_roster(result)
@@ -354,26 +250,61 @@ fn Coordinator.choose_stations(edit self, now: Second, edit events: List<Event>)
 
   if @first_call is not none { return List.filled(@contacts.size, false) }
 
-  @judge_skies()
-  @judge_outlooks()
-  @judge_paces(now)
-  @judge_breaks()
   done = goal.done_directions(@plan, @ledger)
-  candidates = List.filled_by(@contacts.size, i => @assess(now, i))
-  for i, candidate in candidates {
-    if candidate.is_on
-        and not done.has(candidate.direction)
-        and candidate.standing != @standings[i] {
-      @standings[i] = candidate.standing
-      events.push(:reassessed(i, candidate.standing))
+  candidates = @judge_stations(now)
+  chosen = roster.choose(candidates, done, @plan.need.stations)
+  @announce_standings(candidates, done, edit events)
+  @announce_shortage(chosen.is_short, edit events)
+  @candidates = proof_only(candidates)
+  chosen.should_be_on
+}
+
+fn Coordinator.judge_stations(edit self, now: Second) -> List<Candidate> {
+  claim describes(result, @plan, @contacts)
+
+  // A station that has confirmed its order to switch off isn't silent, so it can't be woken as one.
+  claim every i, candidate in result {
+    if candidate.standing is :silent and not candidate.is_on {
+      @contacts[i].confirmed_number != @contacts[i].order_number
     }
   }
 
-  @candidates = proof_only(candidates)
-  chosen = roster.choose(candidates, done, @plan.need.stations)
-  if chosen.is_short and not @is_short { events.push(:short_of_stations) }
-  @is_short = chosen.is_short
-  chosen.should_be_on
+  var candidates = List<Candidate>()
+  candidates.reserve(@contacts.size)
+  for i, station in @plan.stations {
+    contact = @contacts[i]
+    evidence = Evidence { now, plan: @plan, ledger: @ledger, team: @team, contact }
+    @judges[i].catch_up(evidence)
+    verdict = @judges[i].verdict(evidence)
+    candidates.push(Candidate {
+      direction: station.direction,
+      is_reserve: station.is_reserve,
+      is_on: contact.window is not none,
+      standing: verdict.standing,
+      finish: verdict.finish,
+    })
+  }
+
+  candidates
+}
+
+// A change of standing is news only for a station that's on, in a direction that needs minutes.
+fn Coordinator.announce_standings(
+  edit self,
+  candidates: [Candidate],
+  done: [Direction],
+  edit events: List<Event>,
+) {
+  for i, candidate in candidates {
+    if not candidate.is_on or done.has(candidate.direction) { continue }
+    is_new = @judges[i].announce(candidate.standing)
+    if is_new { events.push(:reassessed(i, candidate.standing)) }
+  }
+}
+
+fn Coordinator.announce_shortage(edit self, is_short: Bool, edit events: List<Event>) {
+  if is_short and not @is_short { events.push(:short_of_stations) }
+  @is_short = is_short
 }
 
 // Returns the orders that are due, each with its station.
@@ -388,7 +319,7 @@ fn Coordinator.direct_stations(
   claim every i, contact in @contacts { is_told(i, result, contact, (old @contacts)[i]) }
 
   var orders = List<(Int, Order)>()
-  should_be_on = @choose_stations(now, edit events)
+  should_be_on = @review_stations(now, edit events)
   for i, is_wanted in should_be_on {
     invariant every j in i..@contacts.size { @contacts[j] == (old @contacts)[j] }
     invariant every j in 0..i {

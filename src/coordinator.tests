@@ -108,7 +108,7 @@ test "a sky is poor if over half of the last three minutes were wasted" {
   blind_to = each(690, 691)
   var coordinator = with_two_stations()
   _ = coordinator.step(781, [from_team(780), after_snow(blind_to, 780)])
-  expect coordinator.standings[0] == if blind_to == 690 { Standing.sound } else { :poor_sky }
+  expect coordinator.judges[0].announced == if blind_to == 690 { Standing.sound } else { :poor_sky }
 }
 
 test "a sky is judged on the latest three minutes that both ends have reported" {
@@ -117,9 +117,9 @@ test "a sky is judged on the latest three minutes that both ends have reported" 
 
   // One end's news alone doesn't show that the sky has cleared.
   _ = coordinator.step(841, [each(from_team(840), after_snow(720, 840))])
-  expect coordinator.standings[0] == :poor_sky
+  expect coordinator.judges[0].announced == :poor_sky
   _ = coordinator.step(842, [from_team(840), after_snow(720, 840)])
-  expect coordinator.standings[0] == :sound
+  expect coordinator.judges[0].announced == :sound
 }
 
 test "a poor sky has cleared once half of the last three minutes count" {
@@ -127,7 +127,7 @@ test "a poor sky has cleared once half of the last three minutes count" {
   var coordinator = with_two_stations()
   _ = coordinator.step(781, [from_team(780), after_snow(720, 780)])
   _ = coordinator.step(811, [from_team(to), after_snow(720, to)])
-  expect coordinator.standings[0] == if to == 810 { Standing.sound } else { :poor_sky }
+  expect coordinator.judges[0].announced == if to == 810 { Standing.sound } else { :poor_sky }
 }
 
 test "a station that has its minutes isn't reported to be in trouble" {
@@ -142,7 +142,8 @@ test "with no word from the summit, a station's own sky is poor or clear by the 
   var coordinator = with_two_stations()
   _ = coordinator.step(781, [after_snow(blind_to, 780)])
   if to > 780 { _ = coordinator.step(811, [after_snow(blind_to, to)]) }
-  expect coordinator.standings[0] == if to - blind_to == 90 { Standing.sound } else { :poor_sky }
+  expect coordinator.judges[0].announced
+    == if to - blind_to == 90 { Standing.sound } else { :poor_sky }
 }
 
 // How the first station is judged when a third of its first three minutes was lost.
@@ -150,7 +151,7 @@ fn standing_after_shower(turnaround: Second, station_through: Second = 780) -> S
   var coordinator = Coordinator(Plan { ..plan_for([station("Col", :n)]), turnaround })
   _ = coordinator.step(0, [])
   _ = coordinator.step(station_through + 1, [from_team(780), after_snow(660, station_through)])
-  coordinator.standings[0]
+  coordinator.judges[0].announced
 }
 
 test "a station is slow if it would finish a second late at its pace" {
@@ -166,11 +167,11 @@ test "its clear seconds that the summit has yet to report aren't slowed by its p
 test "a station stays slow until its pace is perfect, though it could finish before then" {
   var coordinator = with_two_stations()
   _ = coordinator.step(782, [from_team(780), after_snow(780, 781)])
-  expect coordinator.standings[0] == :poor_sky
+  expect coordinator.judges[0].announced == :poor_sky
   _ = coordinator.step(960, [from_team(959), after_snow(780, 959)])
-  expect coordinator.standings[0] == :slow
+  expect coordinator.judges[0].announced == :slow
   _ = coordinator.step(961, [from_team(960), after_snow(780, 960)])
-  expect coordinator.standings[0] == :sound
+  expect coordinator.judges[0].announced == :sound
 }
 
 // The climbers say that their receiver has given out, with this much saved.
@@ -253,7 +254,7 @@ test "progress is of sessions alone, and gives the latest piece if it's a scrap"
 fn standing_after_break(turnaround: Second) -> Standing {
   var coordinator = with_sessions(turnaround)
   _ = coordinator.step(871, with_breaks([(840, 870)], 870))
-  coordinator.standings[0]
+  coordinator.judges[0].announced
 }
 
 test "after a break, it's a whole new session that has to fit, and to fit at the station's pace" {
@@ -289,7 +290,7 @@ test "any other reason is given before breaking off" {
   )
   var coordinator = with_sessions(turnaround)
   _ = coordinator.step(791, with_breaks([(690, resumed)], 790))
-  expect coordinator.standings[0] == standing
+  expect coordinator.judges[0].announced == standing
 }
 
 test "the stations are asked every 20 seconds, however seldom the climbers are" {

@@ -1,19 +1,9 @@
 // Chooses which stations should be on.
 part roster_rules
 
+import ./judge { Standing }
 import ./plans { Direction }
 import ./spans { Second }
-
-// Only a sound station is counted on.
-pub table Standing | description: Str {
-  sound            | "can be counted on again"
-  silent           | "has gone silent"
-  poor_sky         | "shares too few satellites with the summit"
-  low_battery      | "hasn't the battery to get its minutes"
-  too_late         | "can't get its minutes before the turnaround"
-  slow             | "is gathering too slowly"
-  broken_off       | "broke off short of a session"
-}
 
 pub data Candidate {
   direction: Direction,

@@ -1,6 +1,6 @@
 import ./conditions { Climbers, Period, Site }
 import ./goal
-import ./roster
+import ./judge { Standing }
 import ./samples { model_pieces, model_total, plan_for, seconds_in, station }
 import ./spans { Span }
 
@@ -207,7 +207,7 @@ test "the order in which tasks run changes nothing" {
 }
 
 // The changes in how the first of two stations is judged.
-fn standings(site: Site, summit: Site = Site {}) -> List<(Second, roster.Standing)> {
+fn standings(site: Site, summit: Site = Site {}) -> List<(Second, Standing)> {
   day = play(two_stations(), Conditions { summit, stations: [site, Site {}] })
   day.news.filter_map(((now, event)) => if event is :reassessed(0, standing) {
     (now, standing)
@@ -357,7 +357,7 @@ test "a reserve that's snowed in doesn't push out one that's getting there slowl
   expect day.time_of(:reassessed(3, :sound)) is none
 }
 
-fn Run.standings_of(self, station: Int) -> List<roster.Standing> {
+fn Run.standings_of(self, station: Int) -> List<Standing> {
   @news.filter_map(((_, event)) => if event is :reassessed(i, standing) and i == station {
     standing
   } else {
