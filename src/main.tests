@@ -1,11 +1,13 @@
 // These tests run the real main on a simulated machine.
+import json
 import unix
 import server/scenarios { CommandResult, run_command, start_command, wait, write_file }
-import ./samples { plan_json }
-
-fn with_tool(scene: fn()) {
-  scenarios.run(main, autostart: false, files: [("plan", plan_json)], scene)
+import ./transcripts/days {
+  Climbers, Need, Site, Station, at, at_stations, during, example_plan, glacier, lake, moraine,
+  reserve, run_day, tarn, with_files,
 }
+
+fn with_tool(scene: fn()) { with_files(example_plan(), days.Conditions {}, scene) }
 
 test "a good day ends with 0 and the spans to process" with scenarios {
   with_tool(() => {
@@ -19,9 +21,8 @@ test "a good day ends with 0 and the spans to process" with scenarios {
 }
 
 test "a day without enough ends with 1, after the turnaround" with scenarios {
-  with_tool(() => {
-    clouds = `{"from": "2027-05-23T06:10:00Z", "to": "2027-05-23T08:00:00Z"}`
-    write_file("day", `{"summit": {"sky_blocked": [` + clouds + "]}}")
+  clouds = days.Conditions { summit: Site { sky_blocked: [during("06:10", "08:00")] } }
+  with_files(example_plan(), clouds, () => {
     result = run_command("plan day")
     expect result.exit_code == 1 and result.stderr == ""
     expect result.stdout.contains("07:15:00  TO THE CLIMBERS: it's turnaround time.")
@@ -30,13 +31,12 @@ test "a day without enough ends with 1, after the turnaround" with scenarios {
 }
 
 test "bad input ends with 2" with scenarios {
-  with_tool(() => {
+  with_files(example_plan(), at_stations([("Col", Site {})]), () => {
     expect run_command("x")
       == CommandResult { exit_code: 2, stderr: "summit: x: no such file or folder\n" }
-    write_file("early", plan_json.replace("05:30:00", "06:30:00"))
+    write_file("early", json.encode(days.Plan { ..example_plan(), start: at("06:30") }))
     expect run_command("early")
       == CommandResult { exit_code: 2, stderr: "summit: early: the arrival is before the start\n" }
-    write_file("day", `{"stations": {"Col": {}}}`)
     expect run_command("plan day")
       == CommandResult { exit_code: 2, stderr: "summit: day: the plan has no station named Col\n" }
     expect run_command("plan --speed 0").exit_code == 2
@@ -79,46 +79,15 @@ test "a hang-up changes nothing while the output goes to a file" with scenarios 
   })
 }
 
-const glacier = `{"name": "Glacier", "direction": "N", "battery_minutes": 90}`
-const moraine = `{"name": "Moraine", "direction": "N", "battery_minutes": 60, "reserve": true}`
-
-// One of these stations has to get 20 minutes, from 06:00 on.
-fn northern_plan(turnaround: Str, stations: Str, collect_minutes: Int = 15) -> Text {
-  """
-    \{
-      "start": "2027-05-23T05:50:00Z",
-      "arrival": "2027-05-23T06:00:00Z",
-      "turnaround": "2027-05-23T{turnaround}:00Z",
-      "need": \{"stations": 1, "minutes": 20, "satellites": 5},
-      "stations": [{stations}],
-      "collect_minutes": {collect_minutes}
-    }
-    """
-}
-
-// Glacier's sky is blocked for two minutes from each of these minutes past six.
-fn showers(minutes: [Int]) -> Text {
-  periods = minutes.map(minute => {
-    from = "2027-05-23T06:{minute.zero_pad(2)}:00Z"
-    to = "2027-05-23T06:{(minute + 2).zero_pad(2)}:00Z"
-    "\{\"from\": \"{from}\", \"to\": \"{to}\"}"
-  })
-
-  `{"stations": {"Glacier": {"sky_blocked": [` + periods.join(", ") + "]}}}"
-}
-
-fn run_day(plan: Str, day: Str) -> CommandResult {
-  var result = CommandResult {}
-  scenarios.run(main, autostart: false, files: [("plan", plan), ("day", day)], () => {
-    result = run_command("plan day --speed 1000000")
-  })
-
-  result
+// Glacier's sky is blocked for the first two minutes of every five.
+fn showery_day() -> days.Conditions {
+  showers =
+    List.filled_by(8, i => during("06:{(5 * i).zero_pad(2)}", "06:{(5 * i + 2).zero_pad(2)}"))
+  at_stations([("Glacier", Site { sky_blocked: showers })])
 }
 
 test "a reserve is woken for a station that's too slow for the turnaround" with scenarios {
-  plan = northern_plan("06:32", "{glacier}, {moraine}")
-  result = run_day(plan, showers([0, 5, 10, 15, 20, 25, 30, 35]))
+  result = run_day(days.Plan { turnaround: at("06:32") }, showery_day())
   expect result.exit_code == 0 and result.stderr == ""
   expect result.stdout == """
     Needed: 20 min of at least 5 shared satellites with 1 station.
@@ -160,8 +129,7 @@ test "a reserve is woken for a station that's too slow for the turnaround" with 
 }
 
 test "no reserve is woken for a station that has time enough at its pace" with scenarios {
-  plan = northern_plan("07:15", "{glacier}, {moraine}")
-  result = run_day(plan, showers([0, 5, 10, 15, 20, 25, 30, 35]))
+  result = run_day(days.Plan { turnaround: at("07:15") }, showery_day())
   expect result.exit_code == 0 and result.stderr == ""
   expect result.stdout == """
     Needed: 20 min of at least 5 shared satellites with 1 station.
@@ -198,8 +166,13 @@ test "no reserve is woken for a station that has time enough at its pace" with s
 }
 
 test "a station that's too slow for its battery is trusted at a perfect pace" with scenarios {
-  plan = northern_plan("07:15", "{glacier.replace("90", "30")}, {moraine}")
-  result = run_day(plan, showers([1]))
+  day = at_stations([("Glacier", Site { sky_blocked: [during("06:01", "06:03")] })])
+  plan = days.Plan {
+    turnaround: at("07:15"),
+    stations: [Station { ..glacier, battery_minutes: 30 }, moraine],
+  }
+
+  result = run_day(plan, day)
   expect result.exit_code == 0 and result.stderr == ""
   expect result.stdout == """
     Needed: 20 min of at least 5 shared satellites with 1 station.
@@ -237,8 +210,8 @@ test "a station that's too slow for its battery is trusted at a perfect pace" wi
 }
 
 test "the climbers are called down as soon as their receiver is known to be dead" with scenarios {
-  plan = northern_plan("07:15", "{glacier}, {moraine}")
-  result = run_day(plan, `{"summit": {"fails_at": "2027-05-23T06:05:30Z"}}`)
+  day = days.Conditions { summit: Site { fails_at: at("06:05:30") } }
+  result = run_day(days.Plan { turnaround: at("07:15") }, day)
   expect result.exit_code == 1 and result.stderr == ""
   expect result.stdout == """
     Needed: 20 min of at least 5 shared satellites with 1 station.
@@ -263,11 +236,13 @@ test "the climbers are called down as soon as their receiver is known to be dead
     """
 }
 
-const unanswered_day = `{"summit": {"fails_at": "2027-05-23T06:05:30Z", "radio_down": [`
-  + `{"from": "2027-05-23T06:05:42Z", "to": "2027-05-23T06:33:10Z"}]}}`
+// The summit's receiver gives out, and its radio goes down just as the climbers are called.
+const unanswered_day = days.Conditions {
+  summit: Site { fails_at: at("06:05:30"), radio_down: [during("06:05:42", "06:33:10")] },
+}
 
 test "the turnaround replaces an unconfirmed call about a dead receiver" with scenarios {
-  result = run_day(northern_plan("06:32", "{glacier}, {moraine}"), unanswered_day)
+  result = run_day(days.Plan { turnaround: at("06:32") }, unanswered_day)
   expect result.exit_code == 1 and result.stderr == ""
   expect result.stdout == """
     Needed: 20 min of at least 5 shared satellites with 1 station.
@@ -294,9 +269,9 @@ test "the turnaround replaces an unconfirmed call about a dead receiver" with sc
 }
 
 test "a survey can still succeed long after the summit's battery has run flat" with scenarios {
-  day = `{"summit": {"battery_minutes": 22}, "stations": {"Glacier": {"radio_down": [`
-    + `{"from": "2027-05-23T06:10:10Z", "to": "2027-05-23T06:50:00Z"}]}}}`
-  result = run_day(northern_plan("07:15", glacier), day)
+  var day = at_stations([("Glacier", Site { radio_down: [during("06:10:10", "06:50")] })])
+  day.summit = Site { battery_minutes: 22 }
+  result = run_day(days.Plan { turnaround: at("07:15"), stations: [glacier] }, day)
   expect result.exit_code == 0 and result.stderr == ""
   expect result.stdout == """
     Needed: 20 min of at least 5 shared satellites with 1 station.
@@ -326,9 +301,9 @@ test "a survey can still succeed long after the summit's battery has run flat" w
 }
 
 test "with no time to collect, the turnaround is still repeated and confirmed" with scenarios {
-  day = `{"summit": {"radio_down": [`
-    + `{"from": "2027-05-23T06:10:10Z", "to": "2027-05-23T06:33:10Z"}]}}`
-  result = run_day(northern_plan("06:25", glacier, collect_minutes: 0), day)
+  day = days.Conditions { summit: Site { radio_down: [during("06:10:10", "06:33:10")] } }
+  result =
+    run_day(days.Plan { turnaround: at("06:25"), stations: [glacier], collect_minutes: 0 }, day)
   expect result.exit_code == 0 and result.stderr == ""
   expect result.stdout == """
     Needed: 20 min of at least 5 shared satellites with 1 station.
@@ -356,9 +331,9 @@ test "with no time to collect, the turnaround is still repeated and confirmed" w
 }
 
 test "climbers who never answer are called for 15 minutes" with scenarios {
-  day = `{"summit": {"radio_down": [`
-    + `{"from": "2027-05-23T06:10:10Z", "to": "2027-05-23T08:00:00Z"}]}}`
-  result = run_day(northern_plan("06:25", glacier, collect_minutes: 1), day)
+  day = days.Conditions { summit: Site { radio_down: [during("06:10:10", "08:00")] } }
+  result =
+    run_day(days.Plan { turnaround: at("06:25"), stations: [glacier], collect_minutes: 1 }, day)
   expect result.exit_code == 1 and result.stderr == ""
   expect result.stdout == """
     Needed: 20 min of at least 5 shared satellites with 1 station.
@@ -385,10 +360,14 @@ test "climbers who never answer are called for 15 minutes" with scenarios {
     """
 }
 
-table Day    | conditions: Str {
-  good       | "\{}"
-  deaf       | `{"summit": {"loss_percent": 100}}`
-  unanswered | unanswered_day
+type Day = good | deaf | unanswered
+
+fn Day.conditions(self) -> days.Conditions {
+  match self {
+    :good => days.Conditions {}
+    :deaf => days.Conditions { summit: Site { loss_percent: 100 } }
+    :unanswered => unanswered_day
+  }
 }
 
 fn calls_in(text: Str) -> Text {
@@ -402,8 +381,7 @@ test "whenever the output is lost, each call is still shown once, as it's made" 
   lost_at: Minute,
 ) with scenarios {
   set_time_limit(120s)
-  plan = northern_plan("06:32", glacier)
-  scenarios.run(main, autostart: false, files: [("plan", plan), ("day", day.conditions)], () => {
+  with_files(days.Plan { turnaround: at("06:32"), stations: [glacier] }, day.conditions(), () => {
     usual = start_command("plan day --speed 60")
     cut_off = start_command("plan day --speed 60")
     wait(500ms)
@@ -427,8 +405,7 @@ test "whenever the terminal is closed, the calls are made on time and the survey
   loses_output: Bool,
 ) with scenarios {
   set_time_limit(120s)
-  plan = northern_plan("06:32", glacier)
-  scenarios.run(main, autostart: false, files: [("plan", plan), ("day", day.conditions)], () => {
+  with_files(days.Plan { turnaround: at("06:32"), stations: [glacier] }, day.conditions(), () => {
     usual = start_command("plan day --speed 60")
     hung_up = start_command("plan day --speed 60")
     var is_lost = false
@@ -475,37 +452,13 @@ test "a signal still ends a survey whose output is lost" with scenarios {
   })
 }
 
-// The same plan, with these fields in its need too.
-fn session_plan(fields: Str, turnaround: Str = "07:00", first: Str = glacier) -> Text {
-  northern_plan(turnaround, "{first}, {moraine}")
-    .replace(`"satellites": 5`, `"satellites": 5, ` + fields)
-}
-
-const ten_minutes = `"session_minutes": 10`
-
-// Each period is given in minutes and seconds past six.
-fn periods_of(field: Str, times: [(Str, Str)]) -> Text {
-  periods = times.map(((from, to)) => {
-    "\{\"from\": \"2027-05-23T06:{from}Z\", \"to\": \"2027-05-23T06:{to}Z\"}"
-  })
-
-  "\{\"{field}\": [{periods.join(", ")}]}"
-}
-
-fn at_glacier(field: Str, times: [(Str, Str)]) -> Text {
-  `{"stations": {"Glacier": ` + periods_of(field, times) + "}}"
-}
+const ten_minute_sessions = Need { session_minutes: 10 }
 
 test "a station that keeps breaking off is replaced, and its scraps don't count" with scenarios {
-  day = at_glacier("sky_blocked", [
-    ("03:30", "03:40"),
-    ("10:30", "10:40"),
-    ("17:30", "17:40"),
-    ("24:30", "24:40"),
-    ("31:30", "31:40"),
-    ("38:30", "38:40"),
-  ])
-  result = run_day(session_plan(ten_minutes), day)
+  breaks =
+    ["03", "10", "17", "24", "31", "38"].map(minute => during("06:{minute}:30", "06:{minute}:40"))
+  day = at_stations([("Glacier", Site { sky_blocked: breaks })])
+  result = run_day(days.Plan { need: ten_minute_sessions }, day)
   expect result.exit_code == 0 and result.stderr == ""
   expect result.stdout == """
     Needed: 20 min of at least 5 shared satellites with 1 station.
@@ -543,8 +496,9 @@ test "a station that keeps breaking off is replaced, and its scraps don't count"
 }
 
 test "a gap that's allowed is bridged, and a longer one begins a new session" with scenarios {
-  day = at_glacier("sky_blocked", [("04:00", "04:05"), ("10:05", "10:11")])
-  result = run_day(session_plan(ten_minutes + `, "gap_seconds": 5`), day)
+  breaks = [during("06:04:00", "06:04:05"), during("06:10:05", "06:10:11")]
+  day = at_stations([("Glacier", Site { sky_blocked: breaks })])
+  result = run_day(days.Plan { need: Need { session_minutes: 10, gap_seconds: 5 } }, day)
   expect result.exit_code == 0 and result.stderr == ""
   expect result.stdout == """
     Needed: 20 min of at least 5 shared satellites with 1 station.
@@ -578,8 +532,8 @@ test "a gap that's allowed is bridged, and a longer one begins a new session" wi
 }
 
 test "a station that broke off is counted on again once it has a session" with scenarios {
-  day = at_glacier("sky_blocked", [("09:59", "10:00")])
-  result = run_day(session_plan(ten_minutes), day)
+  day = at_stations([("Glacier", Site { sky_blocked: [during("06:09:59", "06:10:00")] })])
+  result = run_day(days.Plan { need: ten_minute_sessions }, day)
   expect result.exit_code == 0 and result.stderr == ""
   expect result.stdout == """
     Needed: 20 min of at least 5 shared satellites with 1 station.
@@ -620,8 +574,13 @@ test "a station that broke off is counted on again once it has a session" with s
 }
 
 test "a break a minute from the end calls for a whole session's battery" with scenarios {
-  day = at_glacier("sky_blocked", [("19:00", "19:30")])
-  result = run_day(session_plan(ten_minutes, first: glacier.replace("90", "30")), day)
+  day = at_stations([("Glacier", Site { sky_blocked: [during("06:19:00", "06:19:30")] })])
+  plan = days.Plan {
+    need: ten_minute_sessions,
+    stations: [Station { ..glacier, battery_minutes: 30 }, moraine],
+  }
+
+  result = run_day(plan, day)
   expect result.exit_code == 0 and result.stderr == ""
   expect result.stdout == """
     Needed: 20 min of at least 5 shared satellites with 1 station.
@@ -667,8 +626,11 @@ test "a break a minute from the end calls for a whole session's battery" with sc
 }
 
 test "the summit's bad sky ends a session, but isn't held against the station" with scenarios {
-  day = `{"summit": ` + periods_of("sky_blocked", [("03:00", "03:20"), ("22:00", "22:20")]) + "}"
-  result = run_day(session_plan(ten_minutes, "06:30"), day)
+  day = days.Conditions {
+    summit: Site { sky_blocked: [during("06:03:00", "06:03:20"), during("06:22:00", "06:22:20")] },
+  }
+
+  result = run_day(days.Plan { turnaround: at("06:30"), need: ten_minute_sessions }, day)
   expect result.exit_code == 1 and result.stderr == ""
   expect result.stdout == """
     Needed: 20 min of at least 5 shared satellites with 1 station.
@@ -705,8 +667,8 @@ test "the summit's bad sky ends a session, but isn't held against the station" w
 }
 
 test "a radio outage doesn't break a session" with scenarios {
-  day = at_glacier("radio_down", [("18:30", "25:00")])
-  result = run_day(session_plan(`"session_minutes": 20`, "06:22"), day)
+  day = at_stations([("Glacier", Site { radio_down: [during("06:18:30", "06:25")] })])
+  result = run_day(days.Plan { turnaround: at("06:22"), need: Need { session_minutes: 20 } }, day)
   expect result.exit_code == 0 and result.stderr == ""
   expect result.stdout == """
     Needed: 20 min of at least 5 shared satellites with 1 station.
@@ -737,23 +699,16 @@ test "a radio outage doesn't break a session" with scenarios {
 }
 
 test "a session that's longer than the minutes, or a gap alone, is bad input" with scenarios {
-  (fields, message) = each(
-    (`"session_minutes": 21`, "can't have more session_minutes than minutes"),
-    (`"gap_seconds": 5`, "can't have gap_seconds without session_minutes"),
+  (need, message) = each(
+    (Need { session_minutes: 21 }, "can't have more session_minutes than minutes"),
+    (Need { gap_seconds: 5 }, "can't have gap_seconds without session_minutes"),
   )
-  expect run_day(session_plan(fields), "\{}")
+  expect run_day(days.Plan { need })
     == CommandResult { exit_code: 2, stderr: "summit: plan: \"need\": {message}\n" }
 }
 
-// The plan, with the climbers asked this many minutes apart.
-fn with_poll(minutes: Int, plan: Str) -> Text {
-  plan.replace(`"need"`, "\"summit_poll_minutes\": {minutes}, \"need\"")
-}
-
-fn hour_plan() -> Text { northern_plan("07:00", "{glacier}, {moraine}") }
-
 test "enough data is heard of at the climbers' next summary" with scenarios {
-  result = run_day(with_poll(7, hour_plan()), "\{}")
+  result = run_day(days.Plan { summit_poll_minutes: 7 })
   expect result.exit_code == 0 and result.stderr == ""
   expect result.stdout == """
     Needed: 20 min of at least 5 shared satellites with 1 station.
@@ -784,7 +739,7 @@ test "enough data is heard of at the climbers' next summary" with scenarios {
 }
 
 test "the heading gives both the sessions and how often the climbers are asked" with scenarios {
-  result = run_day(with_poll(1, session_plan(ten_minutes)), "\{}")
+  result = run_day(days.Plan { need: ten_minute_sessions, summit_poll_minutes: 1 })
   expect result.exit_code == 0 and result.stderr == ""
   expect result.stdout == """
     Needed: 20 min of at least 5 shared satellites with 1 station.
@@ -816,8 +771,8 @@ test "the heading gives both the sessions and how often the climbers are asked" 
 }
 
 test "after a lost request, the next comes at its usual time" with scenarios {
-  day = `{"summit": ` + periods_of("radio_down", [("19:30", "20:30")]) + "}"
-  result = run_day(with_poll(5, hour_plan()), day)
+  day = days.Conditions { summit: Site { radio_down: [during("06:19:30", "06:20:30")] } }
+  result = run_day(days.Plan { summit_poll_minutes: 5 }, day)
   expect result.exit_code == 0 and result.stderr == ""
   expect result.stdout == """
     Needed: 20 min of at least 5 shared satellites with 1 station.
@@ -848,15 +803,9 @@ test "after a lost request, the next comes at its usual time" with scenarios {
 }
 
 test "between the climbers' summaries, a snowed-in station is still replaced" with scenarios {
-  day = """
-    \{
-      "climbers": \{"arrival": "2027-05-23T06:03:00Z", "known_at": "2027-05-23T05:52:00Z"},
-      "stations": \{
-        "Glacier": \{"sky_blocked": [\{"from": "2027-05-23T06:00:00Z", "to": "2027-05-23T07:00:00Z"}]}
-      }
-    }
-    """
-  result = run_day(with_poll(10, hour_plan()), day)
+  var day = at_stations([("Glacier", Site { sky_blocked: [during("06:00", "07:00")] })])
+  day.climbers = Climbers { arrival: at("06:03"), known_at: at("05:52") }
+  result = run_day(days.Plan { summit_poll_minutes: 10 }, day)
   expect result.exit_code == 0 and result.stderr == ""
   expect result.stdout == """
     Needed: 20 min of at least 5 shared satellites with 1 station.
@@ -892,7 +841,8 @@ test "between the climbers' summaries, a snowed-in station is still replaced" wi
 }
 
 test "a dead receiver is heard of at the climbers' next summary" with scenarios {
-  result = run_day(with_poll(15, hour_plan()), `{"summit": {"fails_at": "2027-05-23T06:07:30Z"}}`)
+  day = days.Conditions { summit: Site { fails_at: at("06:07:30") } }
+  result = run_day(days.Plan { summit_poll_minutes: 15 }, day)
   expect result.exit_code == 1 and result.stderr == ""
   expect result.stdout == """
     Needed: 20 min of at least 5 shared satellites with 1 station.
@@ -922,7 +872,7 @@ test "a dead receiver is heard of at the climbers' next summary" with scenarios 
 }
 
 test "a day with only one regular request can still succeed, at the turnaround" with scenarios {
-  result = run_day(with_poll(60, northern_plan("06:50", "{glacier}, {moraine}")), "\{}")
+  result = run_day(days.Plan { turnaround: at("06:50"), summit_poll_minutes: 60 })
   expect result.exit_code == 0 and result.stderr == ""
   expect result.stdout == """
     Needed: 20 min of at least 5 shared satellites with 1 station.
@@ -957,30 +907,19 @@ test "a day with only one regular request can still succeed, at the turnaround" 
 }
 
 test "a summit_poll_minutes that's out of range is bad input" with scenarios {
-  expect run_day(with_poll(each(0, 61), hour_plan()), "\{}") == CommandResult {
+  expect run_day(days.Plan { summit_poll_minutes: each(0, 61) }) == CommandResult {
     exit_code: 2,
     stderr: "summit: plan: \"summit_poll_minutes\": must be 1 to 60\n",
   }
 }
 
-fn example_plan(turnaround: Str) -> Text { plan_json.replace("07:15", turnaround) }
-
-fn dead_from(time: Str) -> Text { "\{\"fails_at\": \"2027-05-23T{time}:00Z\"}" }
-
-// The conditions, from each troubled station's name and its JSON.
-fn at_stations(sites: [(Text, Text)]) -> Text {
-  `{"stations": {` + sites.map(((name, site)) => "\"{name}\": {site}").join(", ") + "}}"
-}
-
-const lake = `{"name": "Lake", "direction": "SE", "battery_minutes": 60, "reserve": true}`
-const tarn = `{"name": "Tarn", "direction": "W", "battery_minutes": 60, "reserve": true}`
-
 test "a shower doesn't switch off a reserve that has nearly finished" with scenarios {
-  plan = example_plan("06:45").replace("\n  ]", ", {tarn}]")
+  var plan = days.Plan { ..example_plan(), turnaround: at("06:45") }
+  plan.stations.push(tarn)
   day = at_stations([
-    ("High Pass", dead_from("05:30")),
-    ("Lake", periods_of("sky_blocked", [("18:00", "21:00")])),
-    ("Tarn", periods_of("sky_blocked", [("40:00", "44:00")])),
+    ("High Pass", Site { fails_at: at("05:30") }),
+    ("Lake", Site { sky_blocked: [during("06:18", "06:21")] }),
+    ("Tarn", Site { sky_blocked: [during("06:40", "06:44")] }),
   ])
   result = run_day(plan, day)
   expect result.exit_code == 0 and result.stderr == ""
@@ -1031,13 +970,12 @@ test "a shower doesn't switch off a reserve that has nearly finished" with scena
 }
 
 test "a snowed-in reserve is switched off once it's overtaken, and stays off" with scenarios {
-  meadow = `{"name": "Meadow", "direction": "S", "battery_minutes": 60, "reserve": true}`
   day = at_stations([
-    ("Glacier", dead_from("05:00")),
-    ("Lake", `{"sky_blocked": [{"from": "2027-05-23T06:06:00Z", "to": "2027-05-23T07:00:00Z"}]}`),
-    ("Tarn", dead_from("06:19")),
+    ("Glacier", Site { fails_at: at("05:00") }),
+    ("Lake", Site { sky_blocked: [during("06:06", "07:00")] }),
+    ("Tarn", Site { fails_at: at("06:19") }),
   ])
-  result = run_day(northern_plan("07:00", "{glacier}, {lake}, {tarn}, {meadow}"), day)
+  result = run_day(days.Plan { stations: [glacier, lake, tarn, reserve("Meadow", "S")] }, day)
   expect result.exit_code == 0 and result.stderr == ""
   expect result.stdout == """
     Needed: 20 min of at least 5 shared satellites with 1 station.
@@ -1090,8 +1028,11 @@ test "a snowed-in reserve is switched off once it's overtaken, and stays off" wi
 }
 
 test "the warning doesn't deny that a reserve is being woken" with scenarios {
-  day = at_stations([("Monastery", dead_from("05:00")), ("High Pass", dead_from("05:00"))])
-  result = run_day(example_plan("06:25"), day)
+  day = at_stations([
+    ("Monastery", Site { fails_at: at("05:00") }),
+    ("High Pass", Site { fails_at: at("05:00") }),
+  ])
+  result = run_day(days.Plan { ..example_plan(), turnaround: at("06:25") }, day)
   expect result.exit_code == 1 and result.stderr == ""
   expect result.stdout == """
     Needed: 20 min of at least 5 shared satellites with 3 stations in different directions.
@@ -1139,17 +1080,17 @@ test "whichever stations are dead, there's a warning just if too few directions 
   are_dead: [Bool; 5],
 ) with scenarios {
   set_time_limit(120s)
-  plan = plans.read(plan_json)
-  var dead = List<(Text, Text)>(), left = Set<plans.Direction>()
+  plan = days.Plan { ..example_plan(), turnaround: at("06:25") }
+  var dead = List<(Text, Site)>(), left = Set<Text>()
   for i, station in plan.stations {
     if are_dead[i] {
-      dead.push((station.name, dead_from("05:00")))
+      dead.push((station.name, Site { fails_at: at("05:00") }))
     } else {
       left.add(station.direction)
     }
   }
 
-  news = run_day(example_plan("06:25"), at_stations(dead)).stdout
+  news = run_day(plan, at_stations(dead)).stdout
   warnings = news.lines().filter_map(line => line.cut_text("WARNING: ").1)
   if left.size >= plan.need.stations {
     expect warnings.is_empty()
@@ -1159,14 +1100,14 @@ test "whichever stations are dead, there's a warning just if too few directions 
 }
 
 // Its silence wakes a reserve, its return stops that, and then it fails.
-const comes_back_and_fails = `{"fails_at": "2027-05-23T06:12:00Z", "radio_down": [`
-  + `{"from": "2027-05-23T06:00:00Z", "to": "2027-05-23T06:08:00Z"}]}`
+const comes_back_and_fails = Site { radio_down: [during("06:00", "06:08")], fails_at: at("06:12") }
 
 test "a silent reserve that missed its order to stop is ordered on again" with scenarios {
-  plan = example_plan("06:45").replace(`"satellites": 5`, `"satellites": 5, "session_minutes": 20`)
+  var plan = days.Plan { ..example_plan(), turnaround: at("06:45") }
+  plan.need.session_minutes = 20
   day = at_stations([
     ("High Pass", comes_back_and_fails),
-    ("Lake", periods_of("radio_down", [("07:00", "25:00")])),
+    ("Lake", Site { radio_down: [during("06:07", "06:25")] }),
   ])
   result = run_day(plan, day)
   expect result.exit_code == 0 and result.stderr == ""
@@ -1229,9 +1170,9 @@ test "a silent reserve that missed its order to stop is ordered on again" with s
 test "a silent reserve isn't ordered on again if a sound one can be woken" with scenarios {
   day = at_stations([
     ("Glacier", comes_back_and_fails),
-    ("Lake", periods_of("radio_down", [("07:00", "25:00")])),
+    ("Lake", Site { radio_down: [during("06:07", "06:25")] }),
   ])
-  result = run_day(northern_plan("07:00", "{glacier}, {lake}, {tarn}"), day)
+  result = run_day(days.Plan { stations: [glacier, lake, tarn] }, day)
   expect result.exit_code == 0 and result.stderr == ""
   expect result.stdout == """
     Needed: 20 min of at least 5 shared satellites with 1 station.
@@ -1279,10 +1220,10 @@ test "a silent reserve isn't ordered on again if a sound one can be woken" with 
 
 test "a silent reserve that's ordered on again is left on until it answers" with scenarios {
   day = at_stations([
-    ("Glacier", periods_of("radio_down", [("00:00", "08:00"), ("09:00", "16:00")])),
-    ("Lake", periods_of("radio_down", [("07:00", "18:00")])),
+    ("Glacier", Site { radio_down: [during("06:00", "06:08"), during("06:09", "06:16")] }),
+    ("Lake", Site { radio_down: [during("06:07", "06:18")] }),
   ])
-  result = run_day(northern_plan("07:00", "{glacier}, {lake}"), day)
+  result = run_day(days.Plan { stations: [glacier, lake] }, day)
   expect result.exit_code == 0 and result.stderr == ""
   expect result.stdout == """
     Needed: 20 min of at least 5 shared satellites with 1 station.
