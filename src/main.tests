@@ -1,7 +1,7 @@
 // These tests run the real main on a simulated machine.
 import json
 import unix
-import server/scenarios { CommandResult, run_command, start_command, wait, write_file }
+import server/scenarios { CommandResult, HostProcess, run_command, start_command, wait, write_file }
 import ./transcripts/days {
   Climbers, Need, Site, Station, at, at_stations, during, example_plan, glacier, lake, moraine,
   reserve, run_day, tarn, with_files,
@@ -374,6 +374,30 @@ fn calls_in(text: Str) -> Text {
   text.lines().filter(line => line.contains("TO THE CLIMBERS")).map(line => "{line}\n").join("")
 }
 
+// Runs the day twice, side by side, and lets `disturb` act on the second run before each of its
+// minutes. That returns whether it closed the output.
+fn check_calls_despite(day: Day, disturb: fn(HostProcess, Int) -> Bool) {
+  with_files(days.Plan { turnaround: at("06:32"), stations: [glacier] }, day.conditions(), () => {
+    usual = start_command("plan day --speed 60")
+    disturbed = start_command("plan day --speed 60")
+    var is_lost = false
+    wait(500ms)
+    for minute in 0..60 {
+      if disturb(disturbed, minute) { is_lost = true }
+      wait(1s)
+      expect calls_in(disturbed.stdout() + disturbed.stderr()) == calls_in(usual.stdout())
+      expect disturbed.exit_code() == usual.exit_code().map(code => if is_lost { 3 } else { code })
+    }
+
+    if is_lost {
+      expect disturbed.stderr() == calls_in(disturbed.stderr()) + lost_line
+    } else {
+      expect disturbed.stdout() == usual.stdout() and disturbed.stderr() == ""
+    }
+  })
+}
+
+// No survey ends within 30 minutes of the start.
 type Minute = Int where 0 <= it <= 29
 
 test "whenever the output is lost, each call is still shown once, as it's made" (
@@ -381,18 +405,9 @@ test "whenever the output is lost, each call is still shown once, as it's made" 
   lost_at: Minute,
 ) with scenarios {
   set_time_limit(120s)
-  with_files(days.Plan { turnaround: at("06:32"), stations: [glacier] }, day.conditions(), () => {
-    usual = start_command("plan day --speed 60")
-    cut_off = start_command("plan day --speed 60")
-    wait(500ms)
-    for minute in 0..60 {
-      if minute == lost_at { cut_off.close_output() }
-      wait(1s)
-      expect calls_in(cut_off.stdout() + cut_off.stderr()) == calls_in(usual.stdout())
-      expect cut_off.exit_code() == usual.exit_code().map(_ => 3)
-    }
-
-    expect cut_off.stderr() == calls_in(cut_off.stderr()) + lost_line
+  check_calls_despite(day, (process, minute) => {
+    if minute == lost_at { process.close_output() }
+    minute == lost_at
   })
 }
 
@@ -405,27 +420,14 @@ test "whenever the terminal is closed, the calls are made on time and the survey
   loses_output: Bool,
 ) with scenarios {
   set_time_limit(120s)
-  with_files(days.Plan { turnaround: at("06:32"), stations: [glacier] }, day.conditions(), () => {
-    usual = start_command("plan day --speed 60")
-    hung_up = start_command("plan day --speed 60")
-    var is_lost = false
-    wait(500ms)
-    for minute in 0..60 {
-      if minute == closed_at and loses_output and hung_up.exit_code() is none {
-        hung_up.close_output()
-        is_lost = true
-      }
+  check_calls_despite(day, (process, minute) => {
+    if process.exit_code() is not none { return false }
+    closes_output = loses_output and minute == closed_at
+    if closes_output { process.close_output() }
 
-      // A terminal may hang up more than once.
-      if minute >= closed_at and hung_up.exit_code() is none { hung_up.signal(:hup) }
-      wait(1s)
-      expect calls_in(hung_up.stdout() + hung_up.stderr()) == calls_in(usual.stdout())
-      expect hung_up.exit_code() == usual.exit_code().map(code => if is_lost { 3 } else { code })
-    }
-
-    if not is_lost {
-      expect hung_up.stdout() == usual.stdout() and hung_up.stderr() == ""
-    }
+    // A terminal may hang up more than once.
+    if minute >= closed_at { process.signal(:hup) }
+    closes_output
   })
 }
 
