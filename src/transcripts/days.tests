@@ -76,6 +76,11 @@ pub fn at_stations(sites: [(Text, Site)]) -> Conditions {
   Conditions { stations: Map.of_pairs(sites) }
 }
 
+// The summit's receiver gives out, and its radio goes down just as the climbers are called.
+pub const unanswered_day = Conditions {
+  summit: Site { fails_at: at("06:05:30"), radio_down: [during("06:05:42", "06:33:10")] },
+}
+
 // Plays the scene on a machine that has the files "plan" and "day".
 pub fn with_files(plan: Plan, day: Conditions, scene: fn()) {
   scenarios.run(
