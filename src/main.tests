@@ -4,7 +4,8 @@ import json
 import unix
 import server/scenarios { CommandResult, HostProcess, run_command, start_command, wait, write_file }
 import ./transcripts/days {
-  Need, Site, at, at_stations, during, example_plan, glacier, run_day, unanswered_day, with_files,
+  Need, Site, at, at_stations, during, example_plan, glacier, lake, run_day, unanswered_day,
+  with_files,
 }
 
 fn with_tool(scene: fn()) { with_files(example_plan(), days.Conditions {}, scene) }
@@ -45,6 +46,19 @@ test "bad input ends with 2" with scenarios {
     expect run_command("plan --speed 0").exit_code == 2
     expect run_command("").exit_code == 2
   })
+}
+
+test "a turnaround that leaves too little time is bad input" with scenarios {
+  expect run_day(days.Plan { turnaround: at("06:19"), stations: [glacier, lake] })
+    == CommandResult {
+      exit_code: 2,
+      stderr: "summit: plan: 20 min won't fit between the arrival and the turnaround\n",
+    }
+}
+
+test "conditions for a station that the plan doesn't have are bad input" with scenarios {
+  expect run_day(days.Plan { stations: [glacier, lake] }, at_stations([("Tarn", Site {})]))
+    == CommandResult { exit_code: 2, stderr: "summit: day: the plan has no station named Tarn\n" }
 }
 
 test "a session that's longer than the minutes, or a gap alone, is bad input" with scenarios {

@@ -1,7 +1,79 @@
 // All that's printed on days when reserves are woken and stopped.
 import server/scenarios
 import ./days {
-  Plan, Site, at, at_stations, during, example_plan, glacier, lake, reserve, run_day, tarn,
+  Plan, Site, Station, at, at_stations, during, example_plan, glacier, lake, reserve, run_day, tarn,
+}
+
+test "a weak battery wakes the reserve that would finish first" with scenarios {
+  plan = Plan { stations: [glacier, Station { ..lake, warmup_minutes: 15 }, tarn] }
+  result = run_day(plan, at_stations([("Glacier", Site { battery_minutes: 21 })]))
+  expect result.exit_code == 0 and result.stderr == ""
+  expect result.stdout == """
+    Needed: 20 min of at least 5 shared satellites with 1 station.
+    Arrival 2027-05-23T06:00:00Z, turnaround 2027-05-23T07:00:00Z.
+
+    05:50:00  Glacier (N): told to be recording by 06:00:00
+    05:50:02  Glacier (N): hasn't the battery to get its minutes
+    05:50:02  Tarn (W): reserve told to be recording by 06:00:00
+    06:05:00  Glacier 4m00s, Tarn 4m00s, summit reported to 06:04:00
+    06:10:00  Glacier 9m00s, Tarn 9m00s, summit reported to 06:09:00
+    06:15:00  Glacier 14m00s, Tarn 14m00s, summit reported to 06:14:00
+    06:20:00  Glacier 19m00s, Tarn 19m00s, summit reported to 06:19:00
+    06:20:04  TO THE CLIMBERS: enough is safely recorded. You can leave.
+    06:20:04  Glacier (N): told to switch off
+    06:20:04  Tarn (W): told to switch off
+    06:20:06  Climbers: confirmed, and on their way down
+
+    Success: 1 direction (W), with 1 needed.
+
+    Worth processing:
+      Summit + Tarn (W): 20m05s
+        2027-05-23T06:00:00Z to 2027-05-23T06:20:05Z  20m05s
+
+    Short of 20 min:
+      Summit + Glacier (N): 19m00s
+        2027-05-23T06:00:00Z to 2027-05-23T06:19:00Z  19m00s
+
+    Battery used:
+      Glacier (N): 21m00s
+      Lake (SE): 0m00s
+      Tarn (W): 22m05s
+
+    """
+}
+
+test "a station under a high horizon is replaced after the plan's patience" with scenarios {
+  plan = Plan { stations: [glacier, lake], patience_minutes: 2 }
+  result = run_day(plan, at_stations([("Glacier", Site { horizon_degrees: 80 })]))
+  expect result.exit_code == 0 and result.stderr == ""
+  expect result.stdout == """
+    Needed: 20 min of at least 5 shared satellites with 1 station.
+    Arrival 2027-05-23T06:00:00Z, turnaround 2027-05-23T07:00:00Z.
+
+    05:50:00  Glacier (N): told to be recording by 06:00:00
+    06:02:02  Glacier (N): shares too few satellites with the summit
+    06:02:02  Lake (SE): reserve told to switch on now
+    06:05:00  Glacier 0m00s, Lake 0m00s, summit reported to 06:04:00
+    06:10:00  Glacier 0m00s, Lake 4m57s, summit reported to 06:09:00
+    06:15:00  Glacier 0m00s, Lake 9m57s, summit reported to 06:14:00
+    06:20:00  Glacier 0m00s, Lake 14m57s, summit reported to 06:19:00
+    06:25:00  Glacier 0m00s, Lake 19m57s, summit reported to 06:24:00
+    06:25:04  TO THE CLIMBERS: enough is safely recorded. You can leave.
+    06:25:04  Glacier (N): told to switch off
+    06:25:04  Lake (SE): told to switch off
+    06:25:06  Climbers: confirmed, and on their way down
+
+    Success: 1 direction (SE), with 1 needed.
+
+    Worth processing:
+      Summit + Lake (SE): 21m02s
+        2027-05-23T06:04:03Z to 2027-05-23T06:25:05Z  21m02s
+
+    Battery used:
+      Glacier (N): 27m05s
+      Lake (SE): 23m02s
+
+    """
 }
 
 test "a shower doesn't switch off a reserve that has nearly finished" with scenarios {
