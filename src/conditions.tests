@@ -1,8 +1,6 @@
-import ./samples { plan_for, station }
+import ./samples { two_stations }
 
-fn read_for_two(source: Str) -> Conditions {
-  read(source, plan_for([station("Col", :n), station("Hut", :s)]))
-}
+fn read_for_two(source: Str) -> Conditions { read(source, two_stations()) }
 
 test "sites go by name, and one that's left out has a good day" {
   expect read_for_two(`{"stations": {"Hut": {"loss_percent": 30}}}`).stations

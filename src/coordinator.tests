@@ -1,7 +1,7 @@
 import ./messages { StationReply, TeamReply }
 import ./overlap { Observation }
 import ./receiver { Summary }
-import ./samples { clear_sky, plan_for, station }
+import ./samples { clear_sky, plan_for, station, two_stations, with_sessions }
 
 fn recorded(to: Second) -> Summary {
   Summary { sent_at: to, observations: [clear_sky(600, to)], through: to, battery_left: 3000 }
@@ -19,8 +19,7 @@ const window = Span { from: 600, to: 2400 }
 
 // Its first step has been taken.
 fn with_two_stations(collect_time: Size = 300) -> Coordinator {
-  plan = plan_for([station("Col", :n), station("Hut", :s)])
-  var coordinator = Coordinator(Plan { ..plan, collect_time })
+  var coordinator = Coordinator(Plan { ..two_stations(), collect_time })
   expect coordinator.step(0, []).events == [:woken(0, window), :woken(1, window)]
   coordinator
 }
@@ -207,10 +206,10 @@ test "after a call about a dead receiver the stations keep their time, even if i
 }
 
 // One station has to get its five minutes in sessions of two, with gaps of at most five seconds.
-fn with_sessions(turnaround: Second = 2400) -> Coordinator {
+fn needing_sessions(turnaround: Second = 2400) -> Coordinator {
   var plan = Plan { ..plan_for([station("Col", :n)]), turnaround }
-  plan.need = plans.Need { ..plan.need, stations: 1, session_minutes: 2, gap_seconds: 5 }
-  var coordinator = Coordinator(plan)
+  plan.need.stations = 1
+  var coordinator = Coordinator(with_sessions(plan, session_minutes: 2, gap_seconds: 5))
   _ = coordinator.step(0, [])
   coordinator
 }
@@ -233,7 +232,7 @@ fn with_breaks(breaks: [(Second, Second)], to: Second) -> List<Message> {
 test "the climbers can leave in the second that sessions alone give the minutes" {
   // A gap of five seconds only has to be made up. After one of six, it needs a whole new session.
   (resumed, enough_at) = each((845, 905), (846, 966))
-  var coordinator = with_sessions()
+  var coordinator = needing_sessions()
   _ = coordinator.step(enough_at, with_breaks([(840, resumed)], enough_at - 1))
   expect coordinator.team.last_call is none
   step = coordinator.step(enough_at + 1, with_breaks([(840, resumed)], enough_at))
@@ -245,14 +244,14 @@ test "progress is of sessions alone, and gives the latest piece if it's a scrap"
     (781, Total { station: 0, seconds: 160, scrap: 119 }),
     (780, Total { station: 0, seconds: 280 }),
   )
-  var coordinator = with_sessions()
+  var coordinator = needing_sessions()
   expect coordinator.step(900, with_breaks([(760, resumed)], 900)).events
     == [:progress(900, [total])]
 }
 
 // How the station is judged when a break has ended its session, which lacks a minute.
 fn standing_after_break(turnaround: Second) -> Standing {
-  var coordinator = with_sessions(turnaround)
+  var coordinator = needing_sessions(turnaround)
   _ = coordinator.step(871, with_breaks([(840, 870)], 870))
   coordinator.judges[0].announced
 }
@@ -264,7 +263,7 @@ test "after a break, it's a whole new session that has to fit, and to fit at the
 }
 
 test "a station that breaks off isn't counted on until it has a session" {
-  var coordinator = with_sessions()
+  var coordinator = needing_sessions()
   expect coordinator.step(665, with_breaks([(660, 666)], 665)).events.is_empty()
   expect coordinator.step(666, with_breaks([(660, 666)], 666)).events
     == [:reassessed(0, :broken_off), :short_of_stations]
@@ -273,7 +272,7 @@ test "a station that breaks off isn't counted on until it has a session" {
 }
 
 test "a break is judged only once both ends have reported it" {
-  var coordinator = with_sessions()
+  var coordinator = needing_sessions()
   _ = coordinator.step(661, with_breaks([], 660))
   both = with_breaks([(660, 666)], 670)
   expect coordinator.step(671, [both[each(0, 1)]]).events.is_empty()
@@ -288,7 +287,7 @@ test "any other reason is given before breaking off" {
     (1019, 720, Standing.too_late),
     (2400, 781, Standing.poor_sky),
   )
-  var coordinator = with_sessions(turnaround)
+  var coordinator = needing_sessions(turnaround)
   _ = coordinator.step(791, with_breaks([(690, resumed)], 790))
   expect coordinator.judges[0].announced == standing
 }

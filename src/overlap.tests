@@ -64,7 +64,7 @@ test "the ledger agrees with a count of each satellite" (
   }
 
   for station, source in [Source.first, :second] {
-    var expected = List<Int>(), listed = List<Int>()
+    var expected = List<Int>()
     for second in 0..16 {
       shared = [0, 1, 2, 3].count(
         satellite => is_reported(reports, :summit, second, satellite)
@@ -73,10 +73,7 @@ test "the ledger agrees with a count of each satellite" (
       if shared >= need { expected.push(second) }
     }
 
-    for span in ledger.usable_spans(station) {
-      for second in span.from..span.to { listed.push(second) }
-    }
-
+    listed = seconds_in(ledger.usable_spans(station))
     expect listed == expected and ledger.usable_seconds(station) == expected.size
     pieces = ledger.pieces(station)
     expect pieces.all.map(piece => seconds_in(piece.spans)) == model_pieces(expected, max_gap)

@@ -1,4 +1,4 @@
-import ./samples { station }
+import ./samples { seconds_in, station }
 
 // It takes a minute to warm up, and has been told to record from 600 s to 1,200 s.
 fn ordered(site: Site) -> Receiver {
@@ -8,12 +8,7 @@ fn ordered(site: Site) -> Receiver {
 }
 
 fn Receiver.reported(self) -> List<Span> {
-  var seconds = Set<Second>()
-  for observation in @summary().observations {
-    for second in observation.span.from..observation.span.to { seconds.add(second) }
-  }
-
-  spans.of(seconds)
+  spans.of(Set.of(seconds_in(@summary().observations.map(observation => observation.span))))
 }
 
 test "it's warm just in time, and switches itself off at the end" {

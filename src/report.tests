@@ -1,15 +1,17 @@
-import ./samples { clear_sky, plan_for, station }
+import ./samples { clear_sky, plan_for, station, with_sessions }
+
+const three_stations = plan_for([station("Col", :s), station("Lake", :nw), station("Hut", :e)])
+const session_plan = with_sessions(three_stations, session_minutes: 2, gap_seconds: 5)
 
 test "the results list finished pairs first, and leave out those with nothing" {
-  plan = plan_for([station("Col", :s), station("Lake", :nw), station("Hut", :e)])
   var ledger = Ledger(3, 4)
-  expect results(plan, ledger) == "\nNot enough: 0 directions, with 2 needed.\n"
+  expect results(three_stations, ledger) == "\nNot enough: 0 directions, with 2 needed.\n"
 
   ledger.add_summit(clear_sky(600, 1200))
   ledger.add_station(0, clear_sky(0, 665))
   ledger.add_station(1, clear_sky(600, 700))
   ledger.add_station(1, clear_sky(900, 1500))
-  expect results(plan, ledger) == """
+  expect results(three_stations, ledger) == """
 
     Not enough: 1 direction (NW), with 2 needed.
 
@@ -25,7 +27,8 @@ test "the results list finished pairs first, and leave out those with nothing" {
     """
 
   ledger.add_station(0, clear_sky(0, 900))
-  expect results(plan, ledger).starts_with("\nSuccess: 2 directions (S, NW), with 2 needed.\n")
+  expect results(three_stations, ledger)
+    .starts_with("\nSuccess: 2 directions (S, NW), with 2 needed.\n")
 }
 
 test "a pair that shared a single second is listed" {
@@ -36,22 +39,13 @@ test "a pair that shared a single second is listed" {
     .ends_with("Col (S): 0m01s\n    1970-01-01T00:10:00Z to 1970-01-01T00:10:01Z  0m01s\n")
 }
 
-// Sessions last two minutes, and have gaps of at most five seconds.
-fn plan_with_sessions() -> Plan {
-  var plan = plan_for([station("Col", :s), station("Lake", :nw), station("Hut", :e)])
-  plan.need = plans.Need { ..plan.need, session_minutes: 2, gap_seconds: 5 }
-  plan
-}
-
 test "the heading gives the rule for sessions" {
-  expect heading(plan_with_sessions()).lines()[1]
-    == "Sessions: at least 2 min, with gaps of at most 5 s."
+  expect heading(session_plan).lines()[1] == "Sessions: at least 2 min, with gaps of at most 5 s."
 }
 
 test "the heading ends with how often the climbers are asked, if the plan says" {
-  usual = plan_with_sessions()
-  expect heading(Plan { ..usual, summit_poll_minutes: 5 })
-    == heading(usual).trim_end() + "\nThe climbers are asked for a summary every 5 min.\n\n"
+  expect heading(Plan { ..session_plan, summit_poll_minutes: 5 })
+    == heading(session_plan).trim_end() + "\nThe climbers are asked for a summary every 5 min.\n\n"
 }
 
 test "progress gives a latest piece that's a scrap" {
@@ -59,13 +53,12 @@ test "progress gives a latest piece that's a scrap" {
     Total { station: 0, seconds: 0, scrap: 61 },
     Total { station: 2, seconds: 120 },
   ]
-  expect news(plan_with_sessions(), 900, :progress(840, totals))
+  expect news(session_plan, 900, :progress(840, totals))
     == "00:15:00  Col 0m00s (latest piece 1m01s), Hut 2m00s, summit reported to 00:14:00\n"
 }
 
 test "sessions are numbered and listed with their spans, and scraps are only totaled" {
-  plan = plan_with_sessions()
-  var ledger = Ledger(3, 4, plan.need.rule())
+  var ledger = Ledger(3, 4, session_plan.need.rule())
   ledger.add_summit(clear_sky(0, 2400))
   ledger.add_station(0, clear_sky(600, 719))
   ledger.add_station(1, clear_sky(600, 720))
@@ -73,7 +66,7 @@ test "sessions are numbered and listed with their spans, and scraps are only tot
     ledger.add_station(2, clear_sky(from, to))
   }
 
-  expect results(plan, ledger) == """
+  expect results(session_plan, ledger) == """
 
     Not enough: 1 direction (E), with 2 needed.
 
@@ -98,9 +91,8 @@ test "sessions are numbered and listed with their spans, and scraps are only tot
 }
 
 test "a count of pieces has no commas, like the other numbers" {
-  plan = plan_with_sessions()
-  var ledger = Ledger(3, 4, plan.need.rule())
+  var ledger = Ledger(3, 4, session_plan.need.rule())
   ledger.add_summit(clear_sky(0, 7000))
   for from in 0..7000 by 7 { ledger.add_station(0, clear_sky(from, from + 1)) }
-  expect results(plan, ledger).ends_with("Col (S): 16m40s in 1000 pieces\n")
+  expect results(session_plan, ledger).ends_with("Col (S): 16m40s in 1000 pieces\n")
 }

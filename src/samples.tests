@@ -23,6 +23,15 @@ pub fn plan_for(stations: List<Station>) -> Plan {
   }
 }
 
+pub fn two_stations() -> Plan { plan_for([station("Col", :n), station("Hut", :s)]) }
+
+pub type SessionMinutes = u32 where 1 <= it <= 5
+pub type GapSeconds = Int where 0 <= it <= 60
+
+pub fn with_sessions(plan: Plan, session_minutes: SessionMinutes, gap_seconds: GapSeconds) -> Plan {
+  Plan { ..plan, need: Need { ..plan.need, session_minutes, gap_seconds } }
+}
+
 pub fn clear_sky(from: Int, to: Int) -> Observation {
   Observation { span: Span { from, to }, satellites: 0xff }
 }

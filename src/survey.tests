@@ -1,7 +1,10 @@
 import ./conditions { Climbers, Period, Site }
 import ./goal
 import ./judge { Standing }
-import ./samples { model_pieces, model_total, plan_for, seconds_in, station }
+import ./samples {
+  GapSeconds, SessionMinutes, model_pieces, model_total, plan_for, seconds_in, station,
+  two_stations, with_sessions,
+}
 import ./spans { Span }
 
 data Run { outcome: Outcome, news: List<(Second, Event)> }
@@ -21,8 +24,6 @@ fn Run.totals(self) -> List<Int> {
 fn at(second: Second) -> Moment { Moment.from_seconds(second) }
 
 fn during(from: Second, to: Second) -> List<Period> { [Period { from: at(from), to: at(to) }] }
-
-fn two_stations() -> Plan { plan_for([station("Col", :n), station("Hut", :s)]) }
 
 test "on a good day the climbers wait only for their minutes" {
   day = play(two_stations(), Conditions { stations: [Site {}, Site {}] })
@@ -101,6 +102,10 @@ fn site_with(troubles: Troubles) -> Site {
   site
 }
 
+fn day_with(summit: Troubles, stations: [Troubles]) -> Conditions {
+  Conditions { summit: site_with(summit), stations: stations.map(each => site_with(each)) }
+}
+
 // The numbers of the satellites that are on a receiver's card for each second.
 fn on_card(device: Receiver) -> Map<Second, List<Int>> {
   var seen = Map<Second, List<Int>>()
@@ -136,11 +141,7 @@ fn check_promises(plan: Plan, mountain: Conditions, day: Run) {
   var done_at_leaving = Set<plans.Direction>()
   for i, device in day.outcome.stations {
     truth = truly_shared(day.outcome.summit, device)
-    var listed = List<Second>()
-    for span in day.outcome.ledger.usable_spans(i) {
-      for second in span.from..span.to { listed.push(second) }
-    }
-
+    listed = seconds_in(day.outcome.ledger.usable_spans(i))
     expect Set.of(truth).has_all(Set.of(listed)) and listed.size == day.totals()[i]
 
     expect day.outcome.ledger.pieces(i).sessions().map(session => seconds_in(session.spans))
@@ -183,12 +184,7 @@ test "whatever the mountain does, the promises hold" (
   set_time_limit(120s)
   climbers =
     arrival.map(((a, b)) => Climbers { arrival: at(max(a, b) * 60), known_at: at(min(a, b) * 60) })
-  mountain = Conditions {
-    summit: site_with(summit),
-    stations: sites.map(each => site_with(each)),
-    climbers,
-  }
-
+  mountain = Conditions { ..day_with(summit, sites), climbers }
   check_promises(with_reserves(), mountain, play(with_reserves(), mountain, seed))
 }
 
@@ -208,12 +204,7 @@ test "the order in which tasks run changes nothing" {
 
 // The changes in how the first of two stations is judged.
 fn standings(site: Site, summit: Site = Site {}) -> List<(Second, Standing)> {
-  day = play(two_stations(), Conditions { summit, stations: [site, Site {}] })
-  day.news.filter_map(((now, event)) => if event is :reassessed(0, standing) {
-    (now, standing)
-  } else {
-    none
-  })
+  play(two_stations(), Conditions { summit, stations: [site, Site {}] }).standings_of(0)
 }
 
 test "a station is given up on after three minutes of silence, and trusted when it's back" {
@@ -243,9 +234,12 @@ test "tasks that all act in the same seconds can run in any order" {
   expect simulate(only: [], () => play(plan, mountain)).news == play(plan, mountain).news
 }
 
-fn with_hut(site: Site) -> Run {
-  play(with_reserves(), Conditions { stations: [Site {}, site, Site {}, Site {}] })
+// A day for the plan with reserves, on which Hut is the only station with any trouble.
+fn at_hut(hut: Site, summit: Site = Site {}) -> Conditions {
+  Conditions { summit, stations: [Site {}, hut, Site {}, Site {}] }
 }
+
+fn with_hut(hut: Site, summit: Site = Site {}) -> Run { play(with_reserves(), at_hut(hut, summit)) }
 
 fn Run.battery_used(self) -> List<Int> { @outcome.stations.map(device => device.seconds_used) }
 
@@ -357,9 +351,10 @@ test "a reserve that's snowed in doesn't push out one that's getting there slowl
   expect day.time_of(:reassessed(3, :sound)) is none
 }
 
-fn Run.standings_of(self, station: Int) -> List<Standing> {
-  @news.filter_map(((_, event)) => if event is :reassessed(i, standing) and i == station {
-    standing
+// The changes in how a station is judged, each with its time.
+fn Run.standings_of(self, station: Int) -> List<(Second, Standing)> {
+  @news.filter_map(((now, event)) => if event is :reassessed(i, standing) and i == station {
+    (now, standing)
   } else {
     none
   })
@@ -375,8 +370,8 @@ test "a station that stays snowed in is never trusted again" (
   stations = onsets.map(minute => Site { sky_blocked: during(minute * 60, 9000) })
   day = play(with_reserves(), Conditions { summit: site_with(summit), stations })
   for i in 0..4 {
-    standings = day.standings_of(i)
-    if standings.find(:poor_sky) is some(first) { expect not standings[first..].has(:sound) }
+    judged = day.standings_of(i).map(change => change.1)
+    if judged.find(:poor_sky) is some(first) { expect not judged[first..].has(:sound) }
   }
 }
 
@@ -407,7 +402,7 @@ test "a station that comes back late costs no more time than a dead one" (
   var plan = with_reserves()
   plan.stations[1].warmup_minutes = warmup_minutes
   late = Site { radio_down: during(0, back_at) }
-  day = play(plan, Conditions { stations: [Site {}, late, Site {}, Site {}] })
+  day = play(plan, at_hut(late))
 
   // Its reserve was woken in time, and could have had its minutes as soon as anyone.
   expect day.enough_at(plan) == 900
@@ -415,8 +410,7 @@ test "a station that comes back late costs no more time than a dead one" (
 
 // The summit's radio is down from just before the arrival.
 fn with_summit_unheard(until: Second, hut: Site) -> Run {
-  summit = Site { radio_down: during(590, until) }
-  play(with_reserves(), Conditions { summit, stations: [Site {}, hut, Site {}, Site {}] })
+  with_hut(hut, summit: Site { radio_down: during(590, until) })
 }
 
 test "a snowed-in station is replaced even while the summit can't be heard" {
@@ -461,8 +455,7 @@ test "while the summit can't be heard, a station's sky is judged on its own repo
 
 test "no reserve is woken to pair with a summit receiver that has given out" {
   (summit, heard_at) = each((Site { battery_minutes: 2 }, 722), (Site { fails_at: at(700) }, 702))
-  stations = [Site {}, Site { fails_at: at(800) }, Site {}, Site {}]
-  day = play(with_reserves(), Conditions { summit, stations })
+  day = with_hut(Site { fails_at: at(800) }, summit)
   expect day.battery_used()[2..] == [0, 0] and day.time_of(:called(:give_up)) == heard_at
 }
 
@@ -515,7 +508,7 @@ test "a station that loses a steady share of its time can't fail a day that a re
   period = if are_long { 180 } else { 60 }
   for lost in least..period by period / 4 {
     hut = showery(600, period, lost)
-    day = play(plan, Conditions { stations: [Site {}, hut, Site {}, Site {}] })
+    day = play(plan, at_hut(hut))
 
     // Its pace is known at 782 s, and a reserve that's woken then has its minutes by 1,443 s.
     expect goal.is_met(plan, day.outcome.ledger)
@@ -577,20 +570,12 @@ test "climbers who are back on the air within 15 minutes of the turnaround hear 
   expect day.time_of(:team_left) == back_at.round_up(20) + 2 and day.totals() == [1800, 1800]
 }
 
-type SessionMinutes = u32 where 1 <= it <= 5
-type Gap = Int where 0 <= it <= 60
 type Flicker = Int where 1 <= it <= 70
 type ClearSpell = Int where 1 <= it <= 320
 
-fn with_sessions(session_minutes: SessionMinutes, gap_seconds: Gap) -> Plan {
-  var plan = with_reserves()
-  plan.need = plans.Need { ..plan.need, session_minutes, gap_seconds }
-  plan
-}
-
 test "with sessions too, whatever the mountain does, the promises hold" (
   session_minutes: SessionMinutes,
-  gap_seconds: Gap,
+  gap_seconds: GapSeconds,
   sites: [(Troubles, (ClearSpell, Flicker)?); 5],
   seed: u8,
 ) {
@@ -604,14 +589,14 @@ test "with sessions too, whatever the mountain does, the promises hold" (
     site
   })
 
-  plan = with_sessions(session_minutes, gap_seconds)
+  plan = with_sessions(with_reserves(), session_minutes, gap_seconds)
   mountain = Conditions { summit: drawn[0], stations: drawn[1..] }
   check_promises(plan, mountain, play(plan, mountain, seed))
 }
 
 test "with sessions too, whatever befalls one station, the climbers get their data" (
   session_minutes: SessionMinutes,
-  gap_seconds: Gap,
+  gap_seconds: GapSeconds,
   troubles: Troubles,
   clear: ClearSpell,
   lost: Flicker,
@@ -619,32 +604,29 @@ test "with sessions too, whatever befalls one station, the climbers get their da
   set_time_limit(120s)
   var hut = site_with(troubles)
   hut.sky_blocked += showery(600, clear + lost, lost).sky_blocked
-  plan = with_sessions(session_minutes, gap_seconds)
-  day = play(plan, Conditions { stations: [Site {}, hut, Site {}, Site {}] })
+  plan = with_sessions(with_reserves(), session_minutes, gap_seconds)
+  day = play(plan, at_hut(hut))
   expect goal.is_met(plan, day.outcome.ledger)
 }
 
 test "a station that gathers only scraps is replaced, though most of its seconds count" {
-  plan = with_sessions(2, gap_seconds: 3)
-  day = play(plan, Conditions { stations: [Site {}, showery(600, 10, 4), Site {}, Site {}] })
-  expect day.standings_of(1) == [:broken_off] and day.time_of(:woken(3, window)) == 662
+  plan = with_sessions(with_reserves(), session_minutes: 2, gap_seconds: 3)
+  day = play(plan, at_hut(showery(600, 10, 4)))
+  expect day.standings_of(1) == [(662, :broken_off)] and day.time_of(:woken(3, window)) == 662
 
   // The reserve has its minutes at 1,023 s, and saves them on the next minute.
   expect day.time_of(:called(:leave)) == 1084
 }
 
 test "no reserve is woken for gaps that are allowed, or for breaks in the summit's sky" (
-  gap_seconds: Gap,
+  gap_seconds: GapSeconds,
   clear: ClearSpell,
 ) {
   set_time_limit(120s)
-  plan = with_sessions(5, gap_seconds)
+  plan = with_sessions(with_reserves(), 5, gap_seconds)
   summit = Site { sky_blocked: during(600 + clear, 600 + clear + gap_seconds + 1) }
   hut = if gap_seconds == 0 { Site {} } else { showery(600, 200, gap_seconds) }
-  for mountain in [
-    Conditions { summit, stations: List.filled(4, Site {}) },
-    Conditions { stations: [Site {}, hut, Site {}, Site {}] },
-  ] {
+  for mountain in [Conditions { summit, stations: List.filled(4, Site {}) }, at_hut(hut)] {
     day = play(plan, mountain)
     expect day.time_of(:called(:leave)) is not none and day.battery_used()[2..] == [0, 0]
   }
@@ -688,7 +670,7 @@ test "whatever the mountain does, the climbers are asked just on time until they
   seed: u8,
 ) {
   set_time_limit(120s)
-  mountain = Conditions { summit: site_with(summit), stations: sites.map(each => site_with(each)) }
+  mountain = day_with(summit, sites)
   sent = sent_to_climbers(Plan { ..asking_every(minutes), start: 13 }, mountain, seed)
   (called_at, _) = sent.first_where(each => each.1 is not none) else panic("they weren't called")
   var expected = List<Second>()
@@ -704,7 +686,7 @@ test "however seldom the climbers are asked, the promises hold" (
 ) {
   set_time_limit(120s)
   plan = asking_every(minutes)
-  mountain = Conditions { summit: site_with(summit), stations: sites.map(each => site_with(each)) }
+  mountain = day_with(summit, sites)
   check_promises(plan, mountain, play(plan, mountain, seed))
 }
 
@@ -730,15 +712,16 @@ test "waiting for the climbers' summary wakes no reserve on a good day" (
 }
 
 test "however seldom the climbers are asked, a station that fails is replaced as soon" {
-  stations = [Site {}, Site { fails_at: at(700) }, Site {}, Site {}]
   plan = asking_every(each(1, 7, 60))
-  day = play(plan, Conditions { stations })
+  day = play(plan, at_hut(Site { fails_at: at(700) }))
   expect day.time_of(:woken(3, window)) == 862 and goal.is_met(plan, day.outcome.ledger)
 }
 
 test "a station that has broken off is replaced only at the climbers' next summary" {
-  plan = Plan { ..with_sessions(2, gap_seconds: 3), summit_poll_minutes: 15 }
-  day = play(plan, Conditions { stations: [Site {}, showery(600, 10, 4), Site {}, Site {}] })
+  var plan = with_sessions(with_reserves(), session_minutes: 2, gap_seconds: 3)
+  plan.summit_poll_minutes = 15
+
+  day = play(plan, at_hut(showery(600, 10, 4)))
   expect day.time_of(:reassessed(1, :broken_off)) == 902 and day.time_of(:woken(3, window)) == 902
 }
 
@@ -773,7 +756,9 @@ test "a reserve that missed its order to stop loses nothing by it, once it's nee
   set_time_limit(120s)
 
   // With little slack, a reserve that had really stopped couldn't finish.
-  plan = Plan { ..with_sessions(session_minutes, gap_seconds: 0), turnaround: 901 + slack }
+  var plan = with_sessions(with_reserves(), session_minutes, gap_seconds: 0)
+  plan.turnaround = 901 + slack
+
   hut = Site { radio_down: during(100, relieved_at), fails_at: at(relieved_at + 30) }
   ridge = Site { radio_down: during(relieved_at, relieved_at + absence) }
   day = play(plan, Conditions { stations: [Site {}, hut, Site {}, ridge] })
