@@ -1,5 +1,5 @@
 // Chooses which stations should be on.
-part roster_rules
+part roster_rules, roster_proofs
 
 import ./judge { Standing }
 import ./plans { Direction }
@@ -42,74 +42,46 @@ pub fn choose(candidates: [Candidate], done: [Direction], needed: Int) -> Roster
   claim stops_none_too_soon(candidates, done, needed, result.should_be_on)
 
   // Either enough directions are covered, or no sound reserve could add one.
-  claim result.is_short
-    or Direction.all.count(
-      direction => is_covered(direction, candidates, done, result.should_be_on)
-    ) >= needed
-  claim if result.is_short {
-    every candidate in candidates {
-      if candidate.standing is :sound {
-        is_covered(candidate.direction, candidates, done, result.should_be_on)
-      }
-    }
-  }
+  claim covers_what_it_can(candidates, done, needed, result.should_be_on)
+  claim result.is_short == (directions_covered(candidates, done, result.should_be_on) < needed)
 
-  // Stations that are already in use go first, and then those that would finish soonest.
-  ranking = List.filled_by(candidates.size, i => i).sorted_by(i => {
+  ranking = rank(candidates)
+  places = give_places(candidates, done, needed, ranking)
+  roster = decide(candidates, done, needed, places)
+
+  proof covers_enough(candidates, done, needed, places, roster.should_be_on)
+  proof wakes_only_the_needed(candidates, done, needed, places, roster.should_be_on)
+  proof stops_only_the_overtaken(candidates, done, needed, roster.should_be_on)
+  roster
+}
+
+// Stations that are already in use go first, and then those that would finish soonest.
+fn rank(candidates: [Candidate]) -> List<Int> {
+  claim is_ranking(result, candidates)
+
+  List.filled_by(candidates.size, i => i).sorted_by(i => {
     candidate = candidates[i]
     (candidate.is_sleeping_reserve(), candidate.finish, candidate.is_reserve)
   })
+}
 
-  // The ranking has each station once, in the order that the rules give.
-  prove every i in 0..candidates.size { ranking.has(i) }
-  prove every b in 0..ranking.size {
-    every a in 0..b {
-      ranking[a] != ranking[b]
-        and goes_before(candidates[ranking[a]], candidates[ranking[b]], ranking[a] < ranking[b])
-    }
-  }
+data Places {
+  has_place: List<Bool>,    // Whether each station is counted on, or would be if it were sound.
+  covered: Set<Direction>,  // The directions that are done or counted on.
+}
 
-  var covered = Set.of(done)
-  var has_place = List.filled(candidates.size, false)  // It's counted on, or would be if sound.
-  for rank, i in ranking {
-    // `covered` is what's done or counted on, and until it's enough, it has every sound direction
-    // so far.
-    invariant every direction in done { covered.has(direction) }
-    invariant every direction in covered { is_covered(direction, candidates, done, has_place) }
-    invariant covered.size >= needed or every earlier in ranking[..rank] {
-      if candidates[earlier].standing is :sound { covered.has(candidates[earlier].direction) }
-    }
+// Goes down the ranking, and gives a place to each station that would add a direction, until there
+// are enough.
+fn give_places(candidates: [Candidate], done: [Direction], needed: Int, ranking: [Int]) -> Places {
+  proved require is_ranking(ranking, candidates)
+  claim are_right_places(result, candidates, done, needed)
 
-    invariant every j in 0..candidates.size {
-      if has_place[j] and candidates[j].standing is :sound {
-        covered.size <= needed and covered.has(candidates[j].direction)
-      }
-    }
+  var covered = Set.of(done), has_place = List.filled(candidates.size, false)
+  for turn, i in ranking {
+    invariant are_counted_on(covered, has_place, candidates, done, needed)
+    invariant are_decided_up_to(turn, ranking, covered, has_place, candidates, done, needed)
 
-    invariant every j in 0..candidates.size {
-      if has_place[j] and candidates[j].standing is :sound {
-        every direction: Direction {
-          if is_taken(direction, candidates, done, j) { covered.has(direction) }
-        }
-      }
-    }
-
-    // Only the stations so far have been decided.
-    invariant every later in ranking[rank..] { not has_place[later] }
-    invariant every earlier in ranking[..rank] {
-      has_place[earlier] == is_needed(candidates, done, needed, earlier)
-    }
-
-    // So until then it has just the directions that are taken before this station.
-    prove every direction in covered { is_taken(direction, candidates, done, i) }
-    prove covered.size >= needed or every direction: Direction {
-      if is_taken(direction, candidates, done, i) { covered.has(direction) }
-    }
-
-    proof compare_sizes(
-      covered,
-      Direction.all.filter(direction => is_taken(direction, candidates, done, i)),
-    )
+    proof covers_what_is_taken(turn, ranking, covered, has_place, candidates, done, needed)
     candidate = candidates[i]
     if covered.size < needed and not covered.has(candidate.direction) {
       has_place[i] = true
@@ -117,42 +89,19 @@ pub fn choose(candidates: [Candidate], done: [Direction], needed: Int) -> Roster
     }
   }
 
-  prove every direction in covered { is_within_reach(direction, candidates, done) }
-  prove covered.size >= needed or every direction: Direction {
-    if is_within_reach(direction, candidates, done) { covered.has(direction) }
-  }
+  proof covers_what_is_in_reach(ranking, covered, has_place, candidates, done, needed)
+  Places { has_place, covered }
+}
 
-  proof compare_sizes(
-    covered,
-    Direction.all.filter(direction => is_within_reach(direction, candidates, done)),
-  )
-  is_short = covered.size < needed
+// Decides who runs. A place is only part of that, since a station in trouble may run without one.
+fn decide(candidates: [Candidate], done: [Direction], needed: Int, places: Places) -> Roster {
+  is_short = places.covered.size < needed
   should_be_on = List.filled_by(candidates.size, i => {
     candidate = candidates[i]
-    is_gap = is_short and not covered.has(candidate.direction)
-    not done.has(candidate.direction) and is_worth_running(candidate, has_place[i], is_gap)
+    is_gap = is_short and not places.covered.has(candidate.direction)
+    not done.has(candidate.direction) and is_worth_running(candidate, places.has_place[i], is_gap)
   })
 
-  prove every direction in covered { is_covered(direction, candidates, done, should_be_on) }
-  proof pigeonhole(
-    covered.keys(),
-    direction => direction,
-    Direction.all.filter(direction => is_covered(direction, candidates, done, should_be_on)),
-  )
-  prove every i in 0..candidates.size { should_be_on[i] == should_run(candidates, done, needed, i) }
-  prove every i, candidate in candidates {
-    if candidate.is_sleeping_reserve()
-        and candidate.standing is not :slow | :broken_off
-        and should_be_on[i] {
-      not is_covered(candidate.direction, candidates, done, should_be_on.with_item_at(i, false))
-        and directions_covered(candidates, done, should_be_on.with_item_at(i, false)) < needed
-    }
-  } by {
-    spec others = should_be_on.with_item_at(i, false)
-    covers_no_more_than(candidates, done, others, covered, candidate.direction)
-  }
-
-  proof stops_only_the_overtaken(candidates, done, needed, should_be_on)
   Roster { should_be_on, is_short }
 }
 

@@ -1,4 +1,4 @@
-// The roster's rules as its claims state them, and their lemmas. None of this runs.
+// The roster's rules as its claims state them. None of this runs.
 part of roster
 
 // The direction has its minutes, or one of the marked stations there is sound.
@@ -159,6 +159,9 @@ pub spec fn stops_none_too_soon(
 
 // Doubt alone stops no reserve. One that's on, is heard and could finish runs just when it would if
 // it were sound.
+//
+// This is the proof of that rule, which README.md promises, so keep it though nothing calls it. The
+// rule compares two rosters, and so can't be a claim of `choose`. `stet prove` checks it here.
 pub proof fn doubt_stops_no_reserve(
   candidates: [Candidate],
   done: [Direction],
@@ -171,52 +174,4 @@ pub proof fn doubt_stops_no_reserve(
   spec trusted =
     candidates.with_item_at(station, Candidate { ..candidates[station], standing: :sound })
   claim should_run(candidates, done, needed, station) == should_run(trusted, done, needed, station)
-}
-
-proof fn stops_only_the_overtaken(
-  candidates: [Candidate],
-  done: [Direction],
-  needed: Int,
-  marked: [Bool],
-) {
-  require every i, is_marked in marked { is_marked == should_run(candidates, done, needed, i) }
-  claim stops_none_too_soon(candidates, done, needed, marked)
-}
-
-proof fn compare_sizes(set: Set<Direction>, list: [Direction]) {
-  require every b in 0..list.size {
-    every a in 0..b { list[a] != list[b] }
-  }
-
-  require every direction in set { list.has(direction) }
-  claim set.size <= list.size
-  claim if every direction in list { set.has(direction) } { set.size == list.size }
-
-  pigeonhole(set.keys(), direction => direction, list)
-  if every direction in list { set.has(direction) } {
-    pigeonhole(list, direction => direction, set.keys())
-  }
-}
-
-proof fn covers_no_more_than(
-  candidates: [Candidate],
-  done: [Direction],
-  marked: [Bool],
-  covered: Set<Direction>,
-  missing: Direction,
-) {
-  require every direction in done { covered.has(direction) }
-  require every i, candidate in candidates {
-    if candidate.standing is :sound and marked.get(i) == true { covered.has(candidate.direction) }
-  }
-
-  require not is_covered(missing, candidates, done, marked)
-  claim directions_covered(candidates, done, marked) <= covered.size
-  claim if covered.has(missing) { directions_covered(candidates, done, marked) < covered.size }
-
-  pigeonhole(
-    Direction.all.filter(direction => is_covered(direction, candidates, done, marked)),
-    direction => direction,
-    covered.keys(),
-  )
 }
