@@ -32,7 +32,7 @@ After a break, a station needs a whole new session, however little it lacks. If 
 ### Sparing the climbers' radio
 Each answer costs the climbers charge. With `summit_poll_minutes`, they're asked at `start` and then that many minutes apart, and a lost request or answer neither brings an extra request nor moves the next. Stations are still asked every 20 seconds. A call to come down still goes out at once, and is repeated every 20 seconds until it's confirmed.
 
-Stations then run longer, and enough data, a changed arrival or a dead receiver is heard of later. A station that's slow or has broken off is noticed later too, since that takes the summit's reports.
+Stations then run longer, and enough data, a changed arrival or a receiver that has given out is heard of later. A station that's slow or has broken off is noticed later too, since that takes the summit's reports.
 
 ## The conditions
 This optional file says what goes wrong, which the coordinator learns only by radio. See [examples/storm.json](examples/storm.json). `climbers` has their real `arrival`, and `known_at`, the time from which they know it. `summit`, and each of `stations` by name, may have these:

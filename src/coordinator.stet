@@ -60,7 +60,9 @@ pub type Coordinator {
 
 pub fn Coordinator.new(plan: Plan) -> Coordinator {
   claim identical(result.plan, plan)
-  claim result.first_call is none and not result.team.has_left and not result.team.is_receiver_dead
+  claim result.first_call is none
+    and not result.team.has_left
+    and not result.team.has_receiver_given_out
   claim result.team.received_through == plan.start
   claim every contact in result.contacts {
     contact.window is none
@@ -105,7 +107,9 @@ pub fn Coordinator.step(edit self, now: Second, heard: [Message]) -> Step {
     (result.to_team is not none) == is_time_to_ask(@plan, now)
   }
 
-  // Sparing their radio never leaves an unconfirmed call unsent for 20 seconds.
+  // Sparing their radio never leaves an unconfirmed call unsent for 20 seconds. That's the number
+  // that README.md promises. Don't write `poll_interval` for it, or a wrong change to that constant
+  // would change the claim too, and still be proved.
   claim @team.last_sent == if result.to_team is none { old @team.last_sent } else { now }
   claim if @team.last_call is not none and not @team.has_left { now - @team.last_sent < 20 }
 
@@ -113,13 +117,15 @@ pub fn Coordinator.step(edit self, now: Second, heard: [Message]) -> Step {
   claim if result.to_team?.call == :leave { goal.is_success(@plan, @ledger) }
   claim if result.to_team?.call == :turn_around { now >= @plan.turnaround }
 
-  // Without enough, they're called down early only on their own word that their receiver is dead.
+  // Without enough, they're called down early only on their own word that their receiver has given
+  // out.
   claim if result.to_team?.call is not none and now < @plan.turnaround {
-    goal.is_success(@plan, @ledger) or @team.is_receiver_dead
+    goal.is_success(@plan, @ledger) or @team.has_receiver_given_out
   }
 
-  claim @team.is_receiver_dead
-    == (old @team.is_receiver_dead or heard.any(message => reports_dead_receiver(message)))
+  claim @team.has_receiver_given_out
+    == (old @team.has_receiver_given_out
+      or heard.any(message => reports_receiver_given_out(message)))
 
   // While they may still be up there, a call that's due has been sent.
   claim if not @team.has_left {
@@ -127,13 +133,13 @@ pub fn Coordinator.step(edit self, now: Second, heard: [Message]) -> Step {
       @team.last_call == :turn_around
     } else if goal.is_success(@plan, @ledger) {
       @team.last_call == :leave
-    } else if @team.is_receiver_dead {
-      @team.last_call == :give_up
+    } else if @team.has_receiver_given_out {
+      @team.last_call == :receiver_given_out
     }
   }
 
   // Nor does the survey end on them before the turnaround has been sent, and given time to be
-  // heard.
+  // heard. The 15 minutes are README.md's too, and aren't `min_calling_time` for the same reason.
   claim if result.is_last { @team.has_left or @team.last_call == :turn_around }
   claim if result.is_last and not @team.has_left {
     now - @plan.turnaround >= 15 * 60 and now - @plan.turnaround >= @plan.collect_time
@@ -153,7 +159,7 @@ pub fn Coordinator.step(edit self, now: Second, heard: [Message]) -> Step {
   // A silent station may be recording what's missing, so no order, new or repeated, stops it then.
   claim if @first_call is none and @team.arrival < @plan.turnaround {
     every (i, order) in result.to_stations {
-      if @is_silent_in_gap(i) { order.window is not none }
+      if @is_silent_in_missing_direction(i) { order.window is not none }
     }
   }
 
@@ -178,8 +184,9 @@ fn Coordinator.hear_all(edit self, now: Second, heard: [Message], edit events: L
   claim @team.received_through == old @team.received_through
     or heard.any(message => is_summit_through(message, @team.received_through))
   claim @team.last_call == old @team.last_call and @team.last_sent == old @team.last_sent
-  claim @team.is_receiver_dead
-    == (old @team.is_receiver_dead or heard.any(message => reports_dead_receiver(message)))
+  claim @team.has_receiver_given_out
+    == (old @team.has_receiver_given_out
+      or heard.any(message => reports_receiver_given_out(message)))
   claim @team.has_left == (old @team.has_left or heard.any(message => confirms_call(message)))
   claim every i, contact in @contacts {
     contact.window == (old @contacts)[i].window
@@ -350,7 +357,7 @@ fn Coordinator.progress(self, now: Second) -> Event? {
   if @first_call is not none or waited <= 0 or waited % progress_interval != 0 { return none }
   var totals = List<Total>()
   for i, contact in @contacts {
-    if @ledger.usable_seconds(i) == 0 and contact.window is none { continue }
+    if @ledger.counted_seconds(i) == 0 and contact.window is none { continue }
     pieces = @ledger.pieces(i)
     totals.push(Total { station: i, seconds: pieces.session_seconds, scrap: pieces.latest_scrap() })
   }
@@ -362,7 +369,7 @@ fn Coordinator.progress(self, now: Second) -> Event? {
 // enough. If they were called down without enough, the stations keep all the time that they had.
 fn Coordinator.is_over(self, now: Second) -> Bool {
   (called_at, call) = @first_call else return false
-  collect_from = if call is :give_up { @plan.turnaround } else { called_at }
+  collect_from = if call is :receiver_given_out { @plan.turnaround } else { called_at }
   is_team_done =
     @team.has_left or now >= @plan.turnaround + max(min_calling_time, @plan.collect_time)
   are_stations_done =

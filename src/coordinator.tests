@@ -175,20 +175,20 @@ test "a station stays slow until its pace is perfect, though it could finish bef
 
 // The climbers say that their receiver has given out, with this much saved.
 fn last_words(to: Second) -> Message {
-  summary = Summary { ..recorded(to), is_final: true }
+  summary = Summary { ..recorded(to), has_given_out: true }
   :team_reply(TeamReply { arrival: 600, has_heard_call: false, summary })
 }
 
-test "a call about a dead receiver goes out at once, and is repeated despite an older reply" {
+test "the call that their receiver has given out goes at once, and outlasts an older reply" {
   var coordinator = with_two_stations()
   _ = coordinator.step(700, [])
   expect coordinator.step(702, [last_words(660)]).events
-    == [:called(:give_up), :stopped(0), :stopped(1)]
+    == [:called(:receiver_given_out), :stopped(0), :stopped(1)]
   step = coordinator.step(722, [from_team(630)])
-  expect step.to_team?.call == :give_up and step.events.is_empty()
+  expect step.to_team?.call == :receiver_given_out and step.events.is_empty()
 }
 
-test "the other calls outrank one about a dead receiver" {
+test "the other calls outrank the one that their receiver has given out" {
   (now, call) = each((901, Call.leave), (2400, Call.turn_around))
   var coordinator = with_two_stations()
   heard = [last_words(900), from_station(0, 1, 900), from_station(1, 1, 900)]
@@ -196,7 +196,7 @@ test "the other calls outrank one about a dead receiver" {
   expect coordinator.step(now + 300, [from_team(900, true)]).is_last
 }
 
-test "after a call about a dead receiver the stations keep their time, even if it's replaced" {
+test "once the summit has given out the stations keep their time, even if the call is replaced" {
   var coordinator = with_two_stations()
   _ = coordinator.step(901, [last_words(900)])
   expect coordinator.step(902, [from_station(0, 1, 900), from_station(1, 1, 900)]).events

@@ -5,11 +5,12 @@ spec fn confirms_call(message: Message) -> Bool {
   message is :team_reply(reply) and reply.has_heard_call
 }
 
-spec fn reports_dead_receiver(message: Message) -> Bool {
-  message is :team_reply(reply) and reply.summary.is_final
+spec fn reports_receiver_given_out(message: Message) -> Bool {
+  message is :team_reply(reply) and reply.summary.has_given_out
 }
 
-// It's the start, or a whole number of the plan's intervals after it.
+// It's the start, or a whole number of the plan's intervals after it. The 20 seconds are
+// README.md's, and aren't `poll_interval`, so that the proof checks that constant.
 spec fn is_time_to_ask(plan: Plan, now: Second) -> Bool {
   minutes = plan.summit_poll_minutes else return (now - plan.start) % 20 == 0
   (now - plan.start) % (60 * minutes) == 0
@@ -110,7 +111,7 @@ spec fn Coordinator.has_right_windows(self, before: [Contact]) -> Bool {
 }
 
 // There are too few directions, and this station is silent in one of those that are missing.
-spec fn Coordinator.is_silent_in_gap(self, station: Int) -> Bool {
+spec fn Coordinator.is_silent_in_missing_direction(self, station: Int) -> Bool {
   candidate = @candidates.get(station) else return false
   done = Direction.all.filter(direction => goal.is_done(@plan, @ledger, direction))
   candidate.standing is :silent

@@ -106,7 +106,7 @@ fn Judge.judge_shared_sky(edit self, evidence: Evidence, through: Second) {
   stretch = Span { from: max(through - patience, evidence.plan.start), to: through }
   @sky_judged_through = through
   @has_poor_sky = if @has_poor_sky {
-    evidence.ledger.usable_seconds_in(@station, stretch) * 2 < patience
+    evidence.ledger.counted_seconds_in(@station, stretch) * 2 < patience
   } else {
     evidence.ledger.wasted_seconds(@station, stretch) * 2 > patience
   }

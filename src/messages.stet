@@ -17,9 +17,9 @@ pub data Order { number: Int, window: Span?, received_through: Second }
 // `order_number` is that of the order which the station is following, or 0 before the first.
 pub data StationReply { station: Int, order_number: Int, summary: Summary }
 
-// Why the climbers should come down: there's enough data, the time is up, or their receiver is
-// dead.
-pub type Call = leave | turn_around | give_up
+// Why the climbers should come down: there's enough data, the time is up, or their receiver has
+// given out.
+pub type Call = leave | turn_around | receiver_given_out
 
 pub data TeamPoll { call: Call?, received_through: Second }
 pub data TeamReply { arrival: Second, has_heard_call: Bool, summary: Summary }

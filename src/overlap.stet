@@ -27,22 +27,23 @@ proof fn one_more_observed(known: Satellites, observations: [Observation], done:
 // What a receiver is known to have recorded in each second.
 type Track = Map<Second, Satellites>
 
-type Pair { track: Track = Map(), usable: Set<Second> = Set(), pieces: Pieces }
-  claim @pieces.hold(@usable)
+// `counted` has every second that counts, whether it's in a session or in a scrap.
+type Pair { track: Track = Map(), counted: Set<Second> = Set(), pieces: Pieces }
+  claim @pieces.hold(@counted)
 
 // Each summary has all that hasn't yet come, so in a survey the seconds begin to count in order of
 // time. Any other order is right too, but slow.
 fn Pair.count(edit self, second: Second) {
   claim identical(@track, old @track) and @pieces.rule == old @pieces.rule
   claim every other: Int {
-    @usable.has(other) == (other == second or (old @usable).has(other))
+    @counted.has(other) == (other == second or (old @counted).has(other))
   }
 
-  if not @usable.add(second) { return }
+  if not @counted.add(second) { return }
   if @pieces.end_by(second) {
     @pieces.append(Span { from: second, to: second + 1 })
   } else {
-    @pieces = Pieces.of(@usable, @pieces.rule)
+    @pieces = Pieces.of(@counted, @pieces.rule)
   }
 }
 
@@ -71,7 +72,7 @@ pub spec fn Ledger.at_station(self, station: Int, second: Int) -> Satellites {
 // is the size of a set, so no second can be in it twice.
 spec fn is_exact(pair: Pair, summit: Track, min_satellites: Int) -> Bool {
   every second: Int {
-    pair.usable.has(second)
+    pair.counted.has(second)
       == ((seen(summit, second) & seen(pair.track, second)).count_ones() >= min_satellites)
   }
 }
@@ -204,23 +205,24 @@ pub fn Ledger.add_station_report(edit self, station: Int, added: [Observation]) 
   }
 }
 
-pub spec fn Ledger.seconds_of(self, station: Int) -> Int {
-  if @pairs.get(station) is some(pair) { pair.usable.size } else { 0 }
+pub spec fn Ledger.counted_seconds_of(self, station: Int) -> Int {
+  if @pairs.get(station) is some(pair) { pair.counted.size } else { 0 }
 }
 
-pub fn Ledger.usable_seconds(self, station: Int) -> Int { @pairs[station].usable.size }
+// This includes scraps, so it may be more than the station's minutes.
+pub fn Ledger.counted_seconds(self, station: Int) -> Int { @pairs[station].counted.size }
 
-pub fn Ledger.usable_spans(self, station: Int) -> List<Span> {
+pub fn Ledger.counted_spans(self, station: Int) -> List<Span> {
   require 0 <= station < @pairs.size
   claim every second: Int {
-    spans.cover(result, second) == @pairs[station].usable.has(second)
+    spans.cover(result, second) == @pairs[station].counted.has(second)
   }
 
   // No second is listed twice, and the spans add up to the pair's total.
   claim spans.are_apart(result)
-  claim result.sum(span => span.to - span.from) == @seconds_of(station)
+  claim result.sum(span => span.to - span.from) == @counted_seconds_of(station)
 
-  spans.of(@pairs[station].usable)
+  spans.of(@pairs[station].counted)
 }
 
 // The sum of the station's sessions.
@@ -231,29 +233,29 @@ pub spec fn Ledger.session_seconds_of(self, station: Int) -> Int {
 
 pub fn Ledger.pieces(self, station: Int) -> read Pieces {
   require 0 <= station < @pairs.size
-  claim result.rule == @rule and result.hold(@pairs[station].usable)
+  claim result.rule == @rule and result.hold(@pairs[station].counted)
   claim result.session_seconds == @session_seconds_of(station)
 
   // Bridging a gap never makes up time. If any length will do, none is lost either.
-  claim result.session_seconds <= @seconds_of(station)
-  claim if @rule.min_seconds == 0 { result.session_seconds == @seconds_of(station) }
+  claim result.session_seconds <= @counted_seconds_of(station)
+  claim if @rule.min_seconds == 0 { result.session_seconds == @counted_seconds_of(station) }
 
   @pairs[station].pieces
 }
 
 // How many of these seconds count for the station.
-pub fn Ledger.usable_seconds_in(self, station: Int, span: Span) -> Int {
+pub fn Ledger.counted_seconds_in(self, station: Int, span: Span) -> Int {
   pair = @pairs[station]
-  var usable = 0
+  var counted = 0
   for second in span.from..span.to {
-    if pair.usable.has(second) { usable += 1 }
+    if pair.counted.has(second) { counted += 1 }
   }
 
-  usable
+  counted
 }
 
-pub fn Ledger.counts(self, station: Int, second: Second) -> Bool {
-  @pairs[station].usable.has(second)
+pub fn Ledger.is_counted(self, station: Int, second: Second) -> Bool {
+  @pairs[station].counted.has(second)
 }
 
 // The station recorded in this second, and the summit had enough satellites.
@@ -267,7 +269,7 @@ pub fn Ledger.is_chance(self, station: Int, second: Second) -> Bool {
 pub fn Ledger.wasted_seconds(self, station: Int, span: Span) -> Int {
   var wasted = 0
   for second in span.from..span.to {
-    if not @counts(station, second) and @is_chance(station, second) { wasted += 1 }
+    if not @is_counted(station, second) and @is_chance(station, second) { wasted += 1 }
   }
 
   wasted

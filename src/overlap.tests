@@ -10,8 +10,8 @@ test "only shared seconds with enough shared satellites count" {
   ledger.add_station(0, saw(5, 14, 0b0011))
   ledger.add_station(0, saw(14, 17, 0b1100))  // It has two satellites, but shares only one.
   ledger.add_station(0, saw(17, 30, 0b1110))
-  expect ledger.usable_spans(0) == [Span { from: 10, to: 14 }, Span { from: 17, to: 20 }]
-  expect ledger.usable_seconds(0) == 7 and ledger.usable_seconds(1) == 0
+  expect ledger.counted_spans(0) == [Span { from: 10, to: 14 }, Span { from: 17, to: 20 }]
+  expect ledger.counted_seconds(0) == 7 and ledger.counted_seconds(1) == 0
 }
 
 test "overlapping reports count a second once" {
@@ -21,7 +21,7 @@ test "overlapping reports count a second once" {
     ledger.add_summit(report)
   }
 
-  expect ledger.usable_seconds(0) == 90
+  expect ledger.counted_seconds(0) == 90
 }
 
 test "a second is wasted only if the station recorded it, and the summit had enough satellites" {
@@ -73,8 +73,8 @@ test "the ledger agrees with a count of each satellite" (
       if shared >= need { expected.push(second) }
     }
 
-    listed = seconds_in(ledger.usable_spans(station))
-    expect listed == expected and ledger.usable_seconds(station) == expected.size
+    listed = seconds_in(ledger.counted_spans(station))
+    expect listed == expected and ledger.counted_seconds(station) == expected.size
     pieces = ledger.pieces(station)
     expect pieces.all.map(piece => seconds_in(piece.spans)) == model_pieces(expected, max_gap)
     expect pieces.session_seconds == model_total(expected, ledger.rule)

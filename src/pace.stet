@@ -14,7 +14,7 @@ pub fn Pace.new(sample_size: Int, start: Second) -> Pace { Pace { sample_size, t
 // Takes in the station's new chances. Both ends have reported all that came before `through`.
 pub fn Pace.catch_up(edit self, ledger: Ledger, station: Int, through: Second) {
   while @through < through {
-    if ledger.is_chance(station, @through) { @add(ledger.counts(station, @through)) }
+    if ledger.is_chance(station, @through) { @add(ledger.is_counted(station, @through)) }
     @through += 1
   }
 }

@@ -65,7 +65,9 @@ pub data Plan {
   turnaround: Second,
   need: Need,
   stations: List<Station>,
-  patience: Int,       // How many seconds a station may be in trouble before it's given up on.
+  // How many seconds a station may be silent and still be counted on. It's counted on again if it
+  // comes back. This is also how many seconds of its recording its sky and pace are judged by.
+  patience: Int,
   collect_time: Size,  // How many seconds to wait for late summaries at the end.
   summit_poll_minutes: PollMinutes? = none,
 }

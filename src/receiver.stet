@@ -14,8 +14,8 @@ pub data Summary {
   observations: List<Observation>,
   through: Second,
   battery_left: Int,
-  warm_at: Second? = none,  // If it's on, when it was or will be ready to record.
-  is_final: Bool = false,   // It has died or run flat, and will never save anything more.
+  warm_at: Second? = none,      // If it's on, when it was or will be ready to record.
+  has_given_out: Bool = false,  // It has died or run flat, and will never save anything more.
 }
 
 pub type Receiver {
@@ -151,7 +151,7 @@ pub fn Receiver.summary(self) -> Summary {
   claim result.through == @saved_through
 
   // It says that it has given out only if it has.
-  claim if result.is_final {
+  claim if result.has_given_out {
     @battery_left == 0 or (@site.fails_at is some(time) and time.seconds() <= @now)
   }
 
@@ -162,6 +162,6 @@ pub fn Receiver.summary(self) -> Summary {
     through: @saved_through,
     battery_left: @battery_left,
     warm_at: if @is_on() { @now - @seconds_on + @warmup } else { none },
-    is_final: @has_failed() or (@battery_left == 0 and @unsaved.is_empty()),
+    has_given_out: @has_failed() or (@battery_left == 0 and @unsaved.is_empty()),
   }
 }

@@ -60,16 +60,16 @@ test "a flat battery ends the recording" {
     and receiver.summary().battery_left == 0
 }
 
-test "a summary is final once nothing more can be saved" {
-  (site, final_at) =
+test "a summary says that the receiver has given out once nothing more can be saved" {
+  (site, given_out_at) =
     each((Site { fails_at: Moment.from_seconds(750) }, 750), (Site { battery_minutes: 3 }, 780))
 
   var receiver = at_station(station("Col", :n), site, 0)
   receiver.record(Span { from: 610, to: 1200 })
-  receiver.run_until(final_at - 1)
-  expect not receiver.summary().is_final
-  receiver.run_until(final_at)
-  expect receiver.summary().is_final
+  receiver.run_until(given_out_at - 1)
+  expect not receiver.summary().has_given_out
+  receiver.run_until(given_out_at)
+  expect receiver.summary().has_given_out
 }
 
 test "a pause within one minute isn't recorded over" {

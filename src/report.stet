@@ -44,7 +44,7 @@ pub fn news(plan: Plan, now: Second, event: Event) -> Text {
     :short_of_stations => "WARNING: too few directions can be counted on, even with the reserves"
     :called(:leave) => "TO THE CLIMBERS: enough is safely recorded. You can leave."
     :called(:turn_around) => "TO THE CLIMBERS: it's turnaround time. Come down now."
-    :called(:give_up) => "TO THE CLIMBERS: your receiver has given out. Come down now."
+    :called(:receiver_given_out) => "TO THE CLIMBERS: your receiver has given out. Come down now."
     :arrival_changed(arrival) => "Climbers: their arrival is now {timestamp(arrival)}"
     :progress(summit_through, totals) => {
       parts = totals.map(total => so_far(plan, total))
@@ -102,7 +102,7 @@ fn pair(plan: Plan, ledger: Ledger, index: Int) -> Text {
   pieces = ledger.pieces(index)
   var text = "  Summit + {title(plan, index)}: {length(pieces.session_seconds)}\n"
   if plan.need.session_minutes is none {
-    for span in ledger.usable_spans(index) { text.add("    {span_line(span)}") }
+    for span in ledger.counted_spans(index) { text.add("    {span_line(span)}") }
   } else {
     for i, session in pieces.sessions() {
       text.add("    Session {i + 1}: {length(session.length)}\n")

@@ -98,22 +98,24 @@ fn decide(candidates: [Candidate], done: [Direction], needed: Int, places: Place
   is_short = places.covered.size < needed
   should_be_on = List.filled_by(candidates.size, i => {
     candidate = candidates[i]
-    is_gap = is_short and not places.covered.has(candidate.direction)
-    not done.has(candidate.direction) and is_worth_running(candidate, places.has_place[i], is_gap)
+    is_direction_missing = is_short and not places.covered.has(candidate.direction)
+    not done.has(candidate.direction)
+      and is_worth_running(candidate, places.has_place[i], is_direction_missing)
   })
 
   Roster { should_be_on, is_short }
 }
 
-// Whether to run a station whose direction lacks its minutes. `is_gap` says that there are too few
-// directions, and that this station's would be another.
-fn is_worth_running(candidate: Candidate, has_place: Bool, is_gap: Bool) -> Bool {
+// Whether to run a station whose direction lacks its minutes. `is_direction_missing` says that
+// there are too few directions, and that this station's would be another.
+fn is_worth_running(candidate: Candidate, has_place: Bool, is_direction_missing: Bool) -> Bool {
   if not candidate.is_reserve { return true }
   match candidate.standing {
     :sound | :slow | :broken_off => has_place
     // It may be only the radio that's down, and then it may have missed an order to switch off.
-    :silent => candidate.is_on or is_gap
-    :poor_sky => if candidate.is_on { has_place } else { is_gap }  // The sky may clear.
-    :low_battery | :too_late => is_gap and candidate.is_on
+    :silent => candidate.is_on or is_direction_missing
+    // The sky may clear.
+    :poor_sky => if candidate.is_on { has_place } else { is_direction_missing }
+    :low_battery | :too_late => is_direction_missing and candidate.is_on
   }
 }

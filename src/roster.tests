@@ -46,7 +46,7 @@ test "a reserve that couldn't finish isn't woken" {
 
 type Needed = Int where 1 <= it <= 4
 
-test "no more reserves are woken than there are gaps" (
+test "no more reserves are woken than there are directions missing" (
   candidates: List<Candidate>,
   done: Direction?,
   needed: Needed,

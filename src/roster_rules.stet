@@ -76,14 +76,14 @@ pub spec fn should_run(
   if done.has(candidate.direction) { return false }
   if not candidate.is_reserve { return true }
 
-  could_fill_gap = are_too_few(candidates, done, needed)
+  is_direction_missing = are_too_few(candidates, done, needed)
     and not is_within_reach(candidate.direction, candidates, done)
   match candidate.standing {
     :sound | :slow | :broken_off => is_needed(candidates, done, needed, station)
-    :silent => candidate.is_on or could_fill_gap
+    :silent => candidate.is_on or is_direction_missing
     :poor_sky if candidate.is_on => is_needed(candidates, done, needed, station)
-    :poor_sky => could_fill_gap
-    :low_battery | :too_late => could_fill_gap and candidate.is_on
+    :poor_sky => is_direction_missing
+    :low_battery | :too_late => is_direction_missing and candidate.is_on
   }
 }
 

@@ -10,8 +10,9 @@ pub type Team {
   pub readonly last_call: Call? = none,
   pub readonly has_left: Bool = false,  // They've confirmed a call, and sent their last summary.
   pub readonly received_through: Second,
-  pub readonly arrival: Second,                 // As they last expected it.
-  pub readonly is_receiver_dead: Bool = false,  // They've said that it has failed or run flat.
+  pub readonly arrival: Second,  // As they last expected it.
+  // They've said that it has failed or run flat.
+  pub readonly has_receiver_given_out: Bool = false,
   latest_reply: Second,
   pub readonly last_sent: Second,
 }
@@ -35,7 +36,7 @@ pub fn Team.new(
 
 pub fn Team.hear(edit self, reply: TeamReply) {
   @received_through = max(@received_through, reply.summary.through)
-  if reply.summary.is_final { @is_receiver_dead = true }
+  if reply.summary.has_given_out { @has_receiver_given_out = true }
   if reply.has_heard_call { @has_left = true }
   if reply.summary.sent_at > @latest_reply {
     @latest_reply = reply.summary.sent_at
@@ -57,9 +58,16 @@ pub fn Team.poll(edit self, now: Second, has_enough: Bool) -> TeamPoll? {
   claim if now >= @turnaround and not @has_left { @last_call == :turn_around }
 
   // Until then, they're told to leave as soon as there's enough, and never without it. Only a
-  // dead receiver brings them down without enough.
+  // receiver that has given out brings them down without enough.
   claim if now < @turnaround and not @has_left {
-    @last_call == if has_enough { :leave } else if @is_receiver_dead { :give_up } else { none }
+    @last_call
+      == if has_enough {
+        :leave
+      } else if @has_receiver_given_out {
+        :receiver_given_out
+      } else {
+        none
+      }
   }
 
   if @has_left { return none }
@@ -67,8 +75,8 @@ pub fn Team.poll(edit self, now: Second, has_enough: Bool) -> TeamPoll? {
     :turn_around
   } else if has_enough {
     :leave
-  } else if @is_receiver_dead {
-    :give_up
+  } else if @has_receiver_given_out {
+    :receiver_given_out
   } else {
     none
   }

@@ -72,7 +72,7 @@ test "climbers whose receiver works aren't called down early without enough" (
 test "no reserve is woken to pair with a summit receiver that has given out" {
   (summit, heard_at) = each((Site { battery_minutes: 2 }, 722), (Site { fails_at: at(700) }, 702))
   day = with_hut(Site { fails_at: at(800) }, summit)
-  expect day.battery_used()[2..] == [0, 0] and day.time_of(:called(:give_up)) == heard_at
+  expect day.battery_used()[2..] == [0, 0] and day.time_of(:called(:receiver_given_out)) == heard_at
 }
 
 type Lifetime = Int where 0 <= it <= 6

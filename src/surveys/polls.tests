@@ -11,7 +11,7 @@ test "however seldom the climbers are asked, a lost call is repeated within 20 s
   (minutes, site, call, called_at) = each(
     (60, Site {}, messages.Call.turn_around, 2400),
     (20, Site {}, messages.Call.leave, 1202),
-    (20, Site { fails_at: at(700) }, messages.Call.give_up, 1202),
+    (20, Site { fails_at: at(700) }, messages.Call.receiver_given_out, 1202),
   )
   summit = Site { ..site, radio_down: during(called_at, called_at + 30) }
   day = play(asking_every(minutes), Conditions { summit, stations: List.filled(4, Site {}) })

@@ -14,7 +14,7 @@ pub fn check_promises(plan: Plan, mountain: Conditions, day: Run) {
   var done_at_leaving = Set<plans.Direction>()
   for i, device in day.outcome.stations {
     truth = truly_shared(day.outcome.summit, device)
-    listed = seconds_in(day.outcome.ledger.usable_spans(i))
+    listed = seconds_in(day.outcome.ledger.counted_spans(i))
     expect Set.of(truth).has_all(Set.of(listed)) and listed.size == day.totals()[i]
 
     expect day.outcome.ledger.pieces(i).sessions().map(session => seconds_in(session.spans))
@@ -31,10 +31,10 @@ pub fn check_promises(plan: Plan, mountain: Conditions, day: Run) {
   }
 
   if left_at is not none { expect done_at_leaving.size >= 2 }
-  gave_up_at = day.time_of(:called(:give_up))
-  if gave_up_at is some(time) { expect has_summit_given_out(plan, mountain, time) }
+  given_out_at = day.time_of(:called(:receiver_given_out))
+  if given_out_at is some(time) { expect has_summit_given_out(plan, mountain, time) }
   if day.time_of(:team_left) is some(time) and time <= 2400 {
-    expect (left_at else gave_up_at) is not none and day.time_of(:called(:turn_around)) is none
+    expect (left_at else given_out_at) is not none and day.time_of(:called(:turn_around)) is none
   } else {
     expect day.time_of(:called(:turn_around)) == 2400
   }

@@ -30,7 +30,7 @@ pub fn Run.standings_of(self, station: Int) -> List<(Second, Standing)> {
 }
 
 pub fn Run.totals(self) -> List<Int> {
-  List.filled_by(@outcome.stations.size, i => @outcome.ledger.usable_seconds(i))
+  List.filled_by(@outcome.stations.size, i => @outcome.ledger.counted_seconds(i))
 }
 
 pub fn Run.battery_used(self) -> List<Int> { @outcome.stations.map(device => device.seconds_used) }

@@ -11,7 +11,7 @@ fn standings(site: Site, summit: Site = Site {}) -> List<(Second, Standing)> {
   play(two_stations(), Conditions { summit, stations: [site, Site {}] }).standings_of(0)
 }
 
-test "a station is given up on after three minutes of silence, and trusted when it's back" {
+test "a station isn't counted on after three minutes of silence, until it's back" {
   expect standings(Site { fails_at: at(700) }) == [(682 + 180, :silent)]
   expect standings(Site { radio_down: during(100, 400) }) == [(82 + 180, :silent), (402, :sound)]
   expect standings(Site { radio_down: during(100, 240) }).is_empty()

@@ -2,7 +2,7 @@
 import server/scenarios
 import ./days { Conditions, Plan, Site, at, at_stations, during, glacier, run_day, unanswered_day }
 
-test "the climbers are called down as soon as their receiver is known to be dead" with scenarios {
+test "the climbers are called down once their receiver is known to have given out" with scenarios {
   day = Conditions { summit: Site { fails_at: at("06:05:30") } }
   result = run_day(Plan { turnaround: at("07:15") }, day)
   expect result.exit_code == 1 and result.stderr == ""
@@ -29,7 +29,7 @@ test "the climbers are called down as soon as their receiver is known to be dead
     """
 }
 
-test "the turnaround replaces an unconfirmed call about a dead receiver" with scenarios {
+test "the turnaround replaces an unconfirmed call about their receiver" with scenarios {
   result = run_day(Plan { turnaround: at("06:32") }, unanswered_day)
   expect result.exit_code == 1 and result.stderr == ""
   expect result.stdout == """

@@ -103,7 +103,7 @@ test "between the climbers' summaries, a snowed-in station is still replaced" wi
     """
 }
 
-test "a dead receiver is heard of at the climbers' next summary" with scenarios {
+test "a receiver that has given out is heard of at the climbers' next summary" with scenarios {
   day = Conditions { summit: Site { fails_at: at("06:07:30") } }
   result = run_day(Plan { summit_poll_minutes: 15 }, day)
   expect result.exit_code == 1 and result.stderr == ""
