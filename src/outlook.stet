@@ -20,11 +20,7 @@ pub fn Outlook.add(edit self, summary: Summary) {
   for observation in summary.observations {
     fresh = observation.span.since(@through) else continue
     edit kind = if observation.satellites.count_ones() >= @min_satellites { @clear } else { @blind }
-    if edit kind.last() is some(last) and last.to == fresh.from {
-      last = Span { from: last.from, to: fresh.to }
-    } else {
-      kind.push(fresh)
-    }
+    spans.append(edit kind, fresh)
   }
 
   @through = max(@through, summary.through)

@@ -28,13 +28,7 @@ pub fn Piece.end(self) -> Second {
 fn Piece.append(edit self, span: Span) {
   require span.from >= @end()
 
-  var from = span.from
-  if @spans.last() is some(last) and last.to == span.from {
-    from = last.from
-    _ = @spans.pop()
-  }
-
-  @spans.push(Span { from, to: span.to })
+  spans.append(edit @spans, span)
   @length += span.seconds()
 }
 

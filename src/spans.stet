@@ -44,6 +44,15 @@ pub spec fn are_apart(spans: [Span]) -> Bool {
   }
 }
 
+// Adds a span that comes after all of these. If it touches the last, that's lengthened instead.
+pub fn append(edit spans: List<Span>, span: Span) {
+  if edit spans.last() is some(last) and last.to == span.from {
+    last = Span { from: last.from, to: span.to }
+  } else {
+    spans.push(span)
+  }
+}
+
 // Joins seconds into the fewest spans that hold them, in order of time.
 pub fn of(seconds: Set<Second>) -> List<Span> {
   claim every second: Int { cover(result, second) == seconds.has(second) }
@@ -60,13 +69,7 @@ pub fn of(seconds: Set<Second>) -> List<Span> {
     invariant if spans.last() is some(last) { done > 0 and last.to == sorted[done - 1] + 1 }
     invariant spans.sum(span => span.to - span.from) == done
 
-    var from = second
-    if spans.last() is some(last) and last.to == second {
-      from = last.from
-      _ = spans.pop()
-    }
-
-    spans.push(Span { from, to: second + 1 })
+    append(edit spans, Span { from: second, to: second + 1 })
   }
 
   spans
