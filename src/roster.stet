@@ -78,6 +78,7 @@ fn give_places(candidates: [Candidate], done: [Direction], needed: Int, ranking:
 
   var covered = Set.of(done), has_place = List.filled(candidates.size, false)
   for turn, i in ranking {
+    // `covered` matches the places so far, and each of those is right.
     invariant are_counted_on(covered, has_place, candidates, done, needed)
     invariant are_decided_up_to(turn, ranking, covered, has_place, candidates, done, needed)
 
