@@ -25,7 +25,6 @@
 - A `session_minutes`, `gap_seconds` or `summit_poll_minutes` that isn't a whole number in its range, even null, is refused with the field's name. So is `gap_seconds` alone.
 
 ### The receivers
-- Data is safely recorded once it's saved on the receiver's card, and described in a summary that has reached the coordinator.
 - A receiver saves on each minute and when it's told to stop. A failure loses what came since. Warming up uses the battery, and the radio doesn't. All receivers stop by themselves at the turnaround.
 - If two reports of one receiver differ about a second, it recorded the satellites of both.
 - A station is asked for summaries unless it's known to be asleep, and each request repeats its current order.
@@ -46,6 +45,4 @@ A station isn't counted on if it's silent, can't finish by the turnaround, can't
 ### What's printed
 - The heading gives the rule for sessions, and ends with `summit_poll_minutes`, if the plan has them.
 - A progress line names the stations that are on or have any second that counts, and gives the length of a station's latest piece if that's a scrap.
-- A span includes its first time and not its last. Only pairs with the summit are listed. Those that fall short are listed apart, and those with nothing are left out.
 - With `session_minutes`, every total is of sessions alone. A pair's sessions are numbered in order of time, each above its spans, and a pair with none is left out. Scraps are totaled and counted for each pair, in the plan's order, just before the batteries. The count has no commas, even in the thousands.
-- The battery used is as of the end of the survey.

@@ -1,17 +1,77 @@
 # Enough Minutes on the Summit
 
-Coordinates satellite observations at a summit and at simulated base stations. It starts the stations in time for the climbers, wakes reserves when one fails, and gathers summaries over weak radio links. It tells the climbers to leave as soon as enough shared data is safely recorded, or that their receiver has given out, or else to turn around on time, and ends with the pairs and spans worth processing.
+To measure a mountain, a satellite receiver on the summit and several base stations below it have to record the same satellites at the same moments. The climbers who carry the summit's receiver need to know when they have enough, so that they can come down.
 
-    stet build
-    tmp/main examples/plan.json                        # a good day, in about 5 seconds
-    tmp/main examples/plan.json examples/storm.json    # prints examples/storm.out
+This command coordinates such a survey. It starts the stations in time for the climbers, wakes a reserve when a station fails, and gathers summaries of what each receiver has saved, over weak radio links. It tells the climbers to leave as soon as there's enough. Otherwise it calls them down at their turnaround time, or sooner if their receiver gives out. It ends by listing the data that's worth processing.
 
-`--speed N` sets the simulated seconds in each real one (600 by default). `--seed N` decides which radio messages are lost or late, and a seed gives the same survey at any speed. Ctrl-C lists what has been gathered so far.
+**The receivers, the radios and the sky are all simulated,** and so are the climbers. The command talks to no real equipment. You give it a plan and, if you like, a file of things that go wrong, and it plays out that day.
 
-It exits with 0 for a success, 1 if there wasn't enough, 2 for bad input and 3 if output was lost. Lost output doesn't stop the survey, and each call to the climbers that can't be printed goes to standard error, if that's still there. Nor does closing the terminal stop it. Ctrl-C or a request to terminate ends it where it stands, with no call.
+## Running a survey
+Build the command and run the example plan, from the top of this project. It takes about five seconds.
+
+```sh
+stet build
+tmp/main examples/plan.json
+```
+
+The survey prints this:
+
+```text
+Needed: 20 min of at least 5 shared satellites with 3 stations in different directions.
+Arrival 2027-05-23T06:00:00Z, turnaround 2027-05-23T07:15:00Z.
+
+05:30:00  Glacier (N): told to be recording by 06:00:00
+05:30:00  Monastery (SW): told to be recording by 06:00:00
+05:30:00  High Pass (E): told to be recording by 06:00:00
+06:05:00  Glacier 4m00s, Monastery 4m00s, High Pass 4m00s, summit reported to 06:04:00
+06:10:00  Glacier 9m00s, Monastery 9m00s, High Pass 9m00s, summit reported to 06:09:00
+06:15:00  Glacier 14m00s, Monastery 14m00s, High Pass 14m00s, summit reported to 06:14:00
+06:20:00  Glacier 19m00s, Monastery 19m00s, High Pass 19m00s, summit reported to 06:19:00
+06:20:02  TO THE CLIMBERS: enough is safely recorded. You can leave.
+06:20:02  Glacier (N): told to switch off
+06:20:02  Monastery (SW): told to switch off
+06:20:02  High Pass (E): told to switch off
+06:20:04  Climbers: confirmed, and on their way down
+
+Success: 3 directions (N, E, SW), with 3 needed.
+
+Worth processing:
+  Summit + Glacier (N): 20m03s
+    2027-05-23T06:00:00Z to 2027-05-23T06:20:03Z  20m03s
+  Summit + Monastery (SW): 20m03s
+    2027-05-23T06:00:00Z to 2027-05-23T06:20:03Z  20m03s
+  Summit + High Pass (E): 20m03s
+    2027-05-23T06:00:00Z to 2027-05-23T06:20:03Z  20m03s
+
+Battery used:
+  Glacier (N): 25m03s
+  Monastery (SW): 23m03s
+  High Pass (E): 28m03s
+  Moraine (N): 0m00s
+  Lake (SE): 0m00s
+```
+
+### Reading the output
+- **The heading** repeats the plan. Here, three stations in different directions must each get 20 minutes. A second *counts* for a station if it and the summit both recorded at least five of the same satellites in it.
+- **The news** is printed as it happens, with the time in UTC. It gives the orders to the stations, any trouble, and the calls "TO THE CLIMBERS". Every five minutes it shows what each station has so far. That lags the clock, because data is *safely recorded* only once it's saved on the receiver's card and a summary of it has come in by radio.
+- **The verdict** is "Success" or "Not enough", and names the directions that got their minutes.
+- **"Worth processing"** pairs the summit with each station that got its minutes, and lists the spans of time that count. A span includes its first time and not its last. Stations that got fewer minutes are listed apart, under "Short of 20 min", and those with none are left out.
+- **"Battery used"** is how long each station had been on when the survey ended, including its warm-up. Moraine and Lake are reserves, and weren't needed.
+
+### A worse day
+On this day the climbers are late, a station fails and the radios are weak. It prints [examples/storm.out](examples/storm.out).
+
+```sh
+tmp/main examples/plan.json examples/storm.json
+```
+
+### Options and exit codes
+`--speed N` sets how many simulated seconds pass in each real one (600 by default). `--seed N` decides which radio messages are lost or late, and a seed gives the same survey at any speed.
+
+The command exits with 0 for a success, 1 if there wasn't enough, 2 for bad input and 3 if output was lost. Neither lost output nor a closed terminal stops the survey, and each call to the climbers that can't be printed goes to standard error, if that's still there. Ctrl-C or a request to terminate ends the survey where it stands, with no call, and lists what has been gathered so far.
 
 ## The plan
-See [examples/plan.json](examples/plan.json). Times are RFC 3339, and are printed in UTC.
+The plan is a JSON file such as [examples/plan.json](examples/plan.json). A number in parentheses below is a default. Times are written as in RFC 3339, such as `2027-05-23T06:00:00Z`, and are printed in UTC.
 
 | Field | Meaning |
 |-|-|
@@ -22,7 +82,7 @@ See [examples/plan.json](examples/plan.json). Times are RFC 3339, and are printe
 | `collect_minutes` (15) | How long to wait for late summaries at the end. Climbers who don't answer are called for this long after the turnaround, or for 15 minutes if that's longer |
 | `summit_poll_minutes` | How many minutes apart the climbers are asked for a summary, from 1 to 60. Without it, they're asked every 20 seconds |
 
-A reserve is also woken for a station that wouldn't finish at its recent pace. Pace is a guess: trouble that starts late can still fail a tight day. A reserve that's slow or has a poor sky runs on beside the one that's woken for it, until others have caught up. A silent one that may have missed its order to switch off is ordered on again if its direction is needed.
+A reserve sleeps until too few directions can be counted on, as when a station goes silent, loses its sky or is short of battery. One is also woken for a station that wouldn't finish at its recent pace. Pace is a guess: trouble that starts late can still fail a tight day. A reserve that's slow or has a poor sky runs on beside the one that's woken for it, until others have caught up. A silent one that may have missed its order to switch off is ordered on again if its direction is needed. [NOTES.md](NOTES.md) has the exact rules.
 
 ### Sessions
 Processing needs long, unbroken stretches, and `session_minutes` says how long. A pair's spans that are at most `gap_seconds` apart make one piece, whatever caused the gaps, and the gaps add nothing to its length. A piece of at least `session_minutes` is a session, and only sessions give a station its minutes, each in full from the moment that it's long enough. The results list each session with its spans. Shorter pieces are scraps, which are only totaled. Without `session_minutes`, every second that counts will do.
@@ -35,7 +95,7 @@ Each answer costs the climbers charge. With `summit_poll_minutes`, they're asked
 Stations then run longer, and enough data, a changed arrival or a receiver that has given out is heard of later. A station that's slow or has broken off is noticed later too, since that takes the summit's reports.
 
 ## The conditions
-This optional file says what goes wrong, which the coordinator learns only by radio. See [examples/storm.json](examples/storm.json). `climbers` has their real `arrival`, and `known_at`, the time from which they know it. `summit`, and each of `stations` by name, may have these:
+This optional JSON file says what goes wrong, which the coordinator learns only by radio. See [examples/storm.json](examples/storm.json). `climbers` has their real `arrival`, and `known_at`, the time from which they know it. `summit`, and each of `stations` by name, may have these:
 
 | Field | Meaning |
 |-|-|

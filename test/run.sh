@@ -22,6 +22,9 @@ expect_text() {
 expect_exit 0 "$PROGRAM" "$examples/plan.json" --speed 100000
 expect_text out 'Success: 3 directions (N, E, SW)'
 
+# README.md shows just what that prints.
+sed -n '/^```text$/,/^```$/p' "$examples/../README.md" | grep -v '^```' | diff - out
+
 # A seed gives the same survey at any speed.
 for speed in 5000 100000000; do
   expect_exit 0 "$PROGRAM" "$examples/plan.json" "$examples/storm.json" --speed $speed
