@@ -113,42 +113,50 @@ This optional JSON file says what goes wrong, which the coordinator learns only 
 - Until a reserve counts as silent, an order to switch off that it missed can still stop it when it's needed again, and so fail a tight day.
 - A reserve that's ordered on again is judged as needing a whole warm-up, so for a few minutes the news may wrongly say that it can't finish.
 
-## What's proved
-The proofs are about what's recorded and what's sent by radio. All that's printed is only tested, including the lines "TO THE CLIMBERS" and the results.
+## What you can rely on
+What's *proved* has been checked by Stet's prover for every possible input. What's only *tested* has been tried on examples and on many generated days. To check both again, run `stet prove --thorough` and `stet test --thorough --scripts`.
 
-The coordinator takes one step in each simulated second: it hears what has come, decides and sends. The proofs follow the coordinator, the climbers or a station through one step at a time, and cover the steps that don't crash.
+These four things matter most, and are proved:
+1. **The climbers are never told that there's enough when there isn't.** Enough means that the stated number of different directions each have a station with its minutes.
+2. **The call to come down goes out on time.** "You can leave" is sent as soon as there's enough before the turnaround. "Turn around" is sent as soon as that time comes, however little has been collected, unless the climbers have already confirmed a call.
+3. **The minutes are added up correctly.** A second counts just when the summaries that came in show enough of the same satellites at the summit and at the station. It counts once, however the summaries overlap and in whatever order they come.
+4. **No station is ordered to keep running once its direction has its minutes,** or once the climbers have been called.
 
-**The data**
-- A receiver's summary has only what's on its card, and leaves out only what it has been told has arrived. What's on a card stays there. Each reply carries that summary, and a station's carries its own number.
-- The coordinator's record starts empty, and gains exactly what it hears, each summary for the receiver that it names. It tells a receiver that its data has arrived only as far as that receiver's own replies reached.
-- A second counts exactly when that record has enough of the same satellites for the summit and the station. It counts once, however reports overlap and in whatever order they come.
-- A pair's spans cover exactly the seconds that count. They're in order, never overlap or touch, and add up to their number.
-- A pair's pieces hold exactly those seconds too, each once and in order of time. No gap within a piece is longer than `gap_seconds`, and every gap between two is. Its sessions are all the pieces that last at least `session_minutes`, and no others.
-- A station's minutes are the sum of its sessions. That's never more than the seconds that count, and is all of them if the plan has no `session_minutes`.
+The proofs are about what's recorded and what's sent by radio. **All that's printed is only tested,** including the lines "TO THE CLIMBERS" and the results. Also, the proofs take the survey one second at a time, for the coordinator (the part of the program that runs the survey), for the climbers or for a station. They don't rule out a crash, and say nothing of a second in which there is one.
 
-**The climbers**
-- Success means at least the stated number of different directions, each with a station that has its minutes.
-- The coordinator never says "you can leave" without success, or "turn around" early.
-- Unless the climbers have confirmed a call, it sends "you can leave" as soon as it has success before the turnaround, and "turn around" as soon as that time comes, whatever has been collected.
-- Unless it's interrupted, it goes on until they confirm, or until the turnaround has been sent and is both 15 minutes and `collect_minutes` past. That Ctrl-C or a request to terminate interrupts it, and a closed terminal doesn't, is only tested.
-- Until the first call, it asks them for a summary at `start` and every `summit_poll_minutes` after it, or every 20 seconds without that, and at no other time. From then until they confirm, it repeats the call at least every 20 seconds, whatever `summit_poll_minutes` is.
-- Without success, it calls them down before the turnaround only once a reply of theirs has said that their receiver has given out, and then in the same step. A summary says so only if the receiver has died or run flat.
-- The climbers' replies confirm a call only once they've heard one and stopped their receiver, and always do from then on.
-- Each step's call and orders are handed to the radio, addressed to those that they're for.
+### What else is proved
+**For the climbers**
+- They're never told to turn around early. Without enough, they're called down before the turnaround only once they've said that their receiver has given out, and then at once. It's reported as having given out only if it has died or run flat.
+- Until the first call, they're asked for a summary just when the plan says. A call is then repeated at least every 20 seconds until they confirm it, whatever `summit_poll_minutes` is.
+- They confirm a call only once they've heard one and stopped their receiver, and from then on every answer of theirs confirms it.
+- Unless it's interrupted, the survey goes on until they confirm, or until "turn around" has been sent and the turnaround is both 15 minutes and `collect_minutes` past.
+- Every call and order is handed to the radio, addressed to those that it's for.
 
-**The stations**
+**For the data**
+- What's saved on a card stays there. A receiver reports only what's on its card, under its own name, and leaves out only what it has been told has arrived. It's never told that more has arrived than its own reports have covered.
+- The coordinator starts with nothing, and keeps exactly what it hears, each summary for the receiver that sent it.
+- A station's spans hold exactly the seconds that count. They're in order, never overlap or touch, and add up to the number of those seconds.
+- Its pieces hold exactly those seconds too, each once and in order. No gap within a piece is longer than `gap_seconds`, and every gap between two pieces is. Its sessions are all the pieces that last at least `session_minutes`, and no others.
+- Its minutes are the sum of its sessions. That's never more than the seconds that count, and is all of them if the plan has no `session_minutes`.
 
-These rules are about orders, and a station that doesn't hear its order carries on as before. The proofs take three things as given, which are only tested: when the climbers are expected, whether each station is sound (can be counted on) or why not, and when each would finish.
-- Every station is ordered off once the climbers have been called, and while they aren't expected before the turnaround. So is each station whose direction has its minutes.
-- While the climbers are expected in time and haven't been called, the stations that are ordered on are exactly those that the rules in NOTES.md call for. Either enough directions have their minutes or a sound station that's ordered on, or no sound station could add another direction.
-- No reserve is woken that's judged to be unable to finish even at a perfect pace. A silent one isn't judged on that, and is woken only if it hasn't confirmed its order to switch off. A reserve is woken only if there would be too few directions without it, and its own would be one of those missing. But a reserve that's slow or has broken off is woken just when it would be if it were sound, even if a second one is woken to cover for it.
-- A reserve that's on and is judged to be slow, broken off or under a poor sky stays on just when it would if it were sound. While the climbers are expected in time and haven't been called, a station that could finish is ordered off only if it's been caught up: its own direction, or enough directions, have their minutes or a sound station that would finish no later. A sleeping reserve doesn't count for that.
-- While the climbers are expected in time, haven't been called and are short of directions, no order to switch off is sent or repeated to a station that's judged to be silent in a missing direction.
-- A changed order is sent at once, unless it's to switch off and the station has already confirmed it. A station's times for recording change only by an order that it has just heard, and an older order never undoes a newer one. An overtaken reply doesn't undo a confirmation or replace a newer battery reading.
+**For the stations**
 
-## What's only tested
-- Keeping track of the climbers' arrival, judging which stations are sound, slow or broken off and when each would finish, and having stations warm in time. So it's only tested that a failure is noticed while a reserve can still help.
-- Repeating orders, that calls are repeated no more often than every 20 seconds, how long the stations are waited for, that the survey does end, that a receiver which has given out does say so, and that the climbers do stop when they're called.
-- That the clock wakes the coordinator in every second, that the radio changes no message, and that the stations and climbers act on each one that they hear. So it's only tested from end to end that the listed spans really are on both receivers' cards and that none is lost, on generated days of lost messages, snow, cold batteries and failures.
-- That the order in which the tasks run changes nothing.
-- Reading the files, the news, the printed results, carrying on when output is lost or the terminal is closed, the exit code, and the simulated sky and batteries.
+These proofs are about the orders that are given, and a station that doesn't hear its order carries on as before. They take three things on trust, which are only tested: when the climbers are expected, whether each station can be counted on or why not, and when each would finish.
+
+Every station is ordered off while the climbers aren't expected before the turnaround. While they're expected in time and haven't been called:
+- The stations that are ordered on are exactly those that [NOTES.md](NOTES.md) calls for. Either enough directions have their minutes or a station that's ordered on and can be counted on, or no station that can be counted on could add another.
+- A reserve is woken only if there would be too few directions without it, and its own would be one of those missing. The exception is one that's slow or has broken off. That's woken just when it would be without its trouble, even if a second reserve is woken to cover for it.
+- No reserve is woken that seems unable to finish even at a perfect pace, unless it's silent. A silent one is woken only if it hasn't confirmed its order to switch off.
+- A reserve that's on, and is slow, has broken off or has a poor sky, stays on just when it would without that trouble.
+- A station that could finish is ordered off only if others have caught up with it. That means that its own direction, or enough directions, have their minutes or a station that can be counted on to finish no later. A sleeping reserve doesn't count for that.
+- While there are too few directions, no order to switch off is sent or repeated to a silent station in a direction that's missing.
+
+A changed order is always sent at once, unless it's to switch off and the station has already confirmed it. A station changes when it records only for an order that it has just heard, and an older order never undoes a newer one. An answer that comes late never undoes a confirmation or replaces a newer battery reading.
+
+### What's only tested
+- **That trouble is noticed while a reserve can still help.** That takes keeping track of the climbers' arrival, working out which stations can be counted on and when each would finish, and having them warm in time.
+- **That the listed spans really are on both receivers' cards, and that none is lost.** This is tested from end to end, on generated days of lost messages, snow, cold batteries and failures. It isn't proved, because the proofs don't show that the clock wakes the coordinator in every second, that the radio changes no message, or that the stations and climbers act on each one that they hear.
+- **That the survey comes to an end,** and how long it waits for the stations. It's also only tested that orders are repeated, that calls are repeated no more often than every 20 seconds, that a receiver which has given out does say so, and that the climbers do stop when they're called.
+- **That the survey carries on when output is lost or the terminal is closed,** and that Ctrl-C or a request to terminate does interrupt it.
+- **That a day turns out the same** in whatever order the simulated stations, the climbers and the coordinator take their turns.
+- **All that goes in and comes out.** That's reading the files, the news, the printed results and the exit code. The simulated sky and batteries are only tested too.
