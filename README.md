@@ -53,7 +53,7 @@ Battery used:
 
 ### Reading the output
 - **The heading** repeats the plan. Here, three stations in different directions must each get 20 minutes. A second *counts* for a station if it and the summit both recorded at least five of the same satellites in it.
-- **The news** is printed as it happens, with the time in UTC. It gives the orders to the stations, any trouble, and the calls "TO THE CLIMBERS". Every five minutes it shows what each station has so far. That lags the clock, because data is *safely recorded* only once it's saved on the receiver's card and a summary of it has come in by radio.
+- **The news** is printed as it happens, with the time in UTC. It gives the orders to the stations, any trouble, and the calls "TO THE CLIMBERS". Every five minutes while the climbers wait on top, it shows what each station has so far. That lags the clock, because data is *safely recorded* only once it's saved on the receiver's card and a summary of it has come in by radio.
 - **The verdict** is "Success" or "Not enough", and names the directions that got their minutes.
 - **"Worth processing"** pairs the summit with each station that got its minutes, and lists the spans of time that count. A span includes its first time and not its last. Stations that got fewer minutes are listed apart, under "Short of 20 min", and those with none are left out.
 - **"Battery used"** is how long each station had been on when the survey ended, including its warm-up. Moraine and Lake are reserves, and weren't needed.
@@ -118,7 +118,7 @@ What's *proved* has been checked by Stet's prover for every possible input. What
 
 These four things matter most, and are proved:
 1. **The climbers are never told that there's enough when there isn't.** Enough means that the stated number of different directions each have a station with its minutes.
-2. **The call to come down goes out on time.** "You can leave" is sent as soon as there's enough before the turnaround. "Turn around" is sent as soon as that time comes, however little has been collected, unless the climbers have already confirmed a call.
+2. **The call to come down goes out on time.** Unless the climbers have already confirmed a call, "you can leave" is sent as soon as there's enough before the turnaround, and "turn around" as soon as that time comes, however little has been collected.
 3. **The minutes are added up correctly.** A second counts just when the summaries that came in show enough of the same satellites at the summit and at the station. It counts once, however the summaries overlap and in whatever order they come.
 4. **No station is ordered to keep running once its direction has its minutes,** or once the climbers have been called.
 
